@@ -1,0 +1,16 @@
+# Notes
+
+## Open questions about the spec
+- **One export stops partway through a day, another starts partway through it, and both list the same row. Is that one row or two?** Nothing in the exports can tell. The history has one, and lists it in `possible_repeats`.
+- **Does a disputed row stay in the history?** It does, even if it's a provisional row that vanished without a final form, such as a canceled hold. The disagreement points to it, and the caller may drop it.
+- **What is "the same export"?** One with the same period and the same rows in the same order, whatever its name. Its first name is the one that's reported.
+- **May a provisional row be replaced by a final row of its own export?** No. An export that lists both is taken to say that two things happened.
+
+## Rules that must always hold
+1. Adding the same export twice changes nothing.
+2. No row is lost. Each row of each export is a source of exactly one row of the history.
+3. Two rows of one export are never merged, even if they're identical.
+4. The overlap isn't counted twice. A final row appears as often as it does in the export that has it most often.
+5. A row that's missing from an export that fully covers its date is reported, unless it was provisional and has been replaced. An export is never said to lack a row on a day that it covers only partly.
+6. A provisional row is replaced only by a matching final row that's close enough in time, and a final row replaces at most one.
+7. Every day from the first export's start to the last one's end is either fully covered or reported as a gap, and never both.
