@@ -3,9 +3,27 @@
 
 pub module
 
+import ./src/exports as input
 import ./src/gaps
+import ./src/history
+import ./src/overlap
 import ./src/period
 
+pub trait Record = input.Record
+pub type Export<Row> = input.Export<Row>
 pub type Period = period.Period
-pub type BackwardPeriod = period.BackwardPeriod
+
+pub type History<Row> = history.History<Row>
+pub type Entry<Row> = history.Entry<Row>
+pub type Source = history.Source
 pub type Gap = gaps.Gap
+
+pub type BackwardPeriod = period.BackwardPeriod
+pub type NameClash = input.NameClash
+
+// Joins exports into one history. Give the oldest download first, since a row is shown as the
+// latest export has it. The rows of an export may be in any order.
+pub fn join<Row: Record>(exports: [Export<Row>]) -> History<Row> fails NameClash {
+  distinct = input.without_repeats(exports)
+  history.history_of(distinct, overlap.find_events(distinct))
+}

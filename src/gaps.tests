@@ -1,4 +1,4 @@
-import ./samples { days, march }
+import ../tests/samples { days, march }
 
 fn gap(first: Int, last: Int, is_partly_covered: Bool = false) -> Gap {
   Gap { first: march(first), last: march(last), is_partly_covered }

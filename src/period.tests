@@ -1,4 +1,4 @@
-import ./samples { days, march }
+import ../tests/samples { days, march }
 
 fn parts_from_2_to_6(period: Period) -> List<DayPart> {
   march(2).through(march(6)).map(date => covered_part(period, date.day_number()))

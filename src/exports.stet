@@ -1,0 +1,44 @@
+// What the caller passes in: exports, and a description of their rows.
+
+import time { Date }
+import ./period { Period }
+
+// What stitching has to know about a row.
+pub trait Record: Equal + Copy + Owned {
+  type Stable: Key + Copy + Owned
+
+  // The date by which exports select their rows.
+  date(self) -> Date uses nothing
+
+  // The fields that are the same in every export of this row, as one value such as a tuple.
+  stable_fields(self) -> Self.Stable uses nothing
+}
+
+// One download. Results refer to it by its name.
+pub data Export<Row> { name: Text, period: Period, rows: List<Row> }
+
+// Two exports that differ have the same name, so a source couldn't say which one it meant.
+pub data NameClash { name: Text }
+
+NameClash is Shown {
+  fn text(self) -> LogLine { "two different exports are both called {@name}" }
+}
+
+// The name plays no part, since a second download tends to be called "statement (1).csv".
+pub fn is_same<Row: Record>(a: Export<Row>, b: Export<Row>) -> Bool {
+  a.period == b.period and a.rows == b.rows
+}
+
+// Leaves out each export that's the same as an earlier one.
+pub fn without_repeats<Row: Record>(exports: [Export<Row>]) -> List<Export<Row>> fails NameClash {
+  var distinct = List<Export<Row>>()
+  for at, given in exports {
+    if exports[..at].any(earlier => earlier.name == given.name and not is_same(earlier, given)) {
+      fail NameClash { name: given.name }
+    }
+
+    if not exports[..at].any(earlier => is_same(earlier, given)) { distinct.push(given) }
+  }
+
+  distinct
+}

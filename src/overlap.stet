@@ -1,0 +1,71 @@
+// Removes the overlap between exports by comparing how often each one lists a row.
+
+import ./exports { Export, Record }
+
+// A row's position in a list of exports.
+pub data Place { export_index: Size, row_index: Size }
+
+// One thing that happened, and the rows that list it, of which each export has at most one. The
+// history shows the row at `shown`, which is one of them.
+pub data Event { shown: Place, places: List<Place> }
+
+pub fn row_at<Row: Record>(exports: [Export<Row>], place: Place) -> read Row {
+  exports[place.export_index].rows[place.row_index]
+}
+
+pub fn find_events<Row: Record>(exports: [Export<Row>]) -> List<Event> {
+  var events = List<Event>()
+  for _, places in all_places(exports).group_by(place => identity(row_at(exports, place))) {
+    var listings = places.group_by(place => place.export_index).values()
+    listings.sort_by_int(listing => listing.size)
+    for at in 1..listings.size { line_up(exports, listings[at - 1], edit listings[at]) }
+    events.append(merge_listings(listings))
+  }
+
+  events
+}
+
+fn all_places<Row: Record>(exports: [Export<Row>]) -> List<Place> {
+  var places = List<Place>()
+  for export_index, given in exports {
+    for row_index in 0..given.rows.size { places.push(Place { export_index, row_index }) }
+  }
+
+  places
+}
+
+// Rows with the same identity are look-alikes, and only counting can tell how many there were.
+fn identity<Row: Record>(row: Row) -> (Int, Row.Stable) {
+  (row.date().day_number(), row.stable_fields())
+}
+
+// Reorders one export's look-alikes, so that a row that's equal in every field to one of `model`
+// takes that row's position. This decides which rows are merged, and never how many.
+fn line_up<Row: Record>(exports: [Export<Row>], model: [Place], edit listing: [Place]) {
+  require model.size <= listing.size
+
+  var is_placed = List.filled_by(
+    listing.size,
+    at => at < model.size and row_at(exports, model[at]) == row_at(exports, listing[at]),
+  )
+  for at, wanted in model {
+    for from in 0..listing.size {
+      if is_placed[at] { break }
+      if not is_placed[from] and row_at(exports, listing[from]) == row_at(exports, wanted) {
+        listing.swap(at, from)
+        is_placed[at] = true
+      }
+    }
+  }
+}
+
+// Each listing has one export's look-alikes, and the shortest listing comes first. The nth rows of
+// all the listings are one event. Every event is shown from the last listing, since mixing two
+// exports' rows could show two versions of one event and none of another.
+fn merge_listings(listings: [List<Place>]) -> List<Event> {
+  longest = listings.last() else return []
+  List.filled_by(longest.size, nth => Event {
+    shown: longest[nth],
+    places: listings.filter_map(listing => listing.get(nth)),
+  })
+}

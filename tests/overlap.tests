@@ -1,0 +1,73 @@
+import stitch { Gap, NameClash }
+import ./samples { Payment, days, download, march, paid, rows_of, sources_of }
+
+test "no exports make an empty history" {
+  history = stitch.join<Payment>([])
+  expect history.entries == [] and history.gaps == []
+}
+
+test "a row in the overlap appears once, with both of its sources" {
+  history = stitch.join([
+    download("a", days(1, 10), [paid(2, "rent"), paid(8, "cafe")]),
+    download("b", days(5, 15), [paid(8, "cafe"), paid(12, "cafe")]),
+  ])
+  expect rows_of(history) == [paid(2, "rent"), paid(8, "cafe"), paid(12, "cafe")]
+  expect sources_of(history) == ["a0", "a1 b0", "b1"]
+}
+
+test "identical rows in one export are all kept" {
+  coffee = paid(8, "cafe")
+  twice = download("a", days(1, 10), [coffee, coffee])
+  expect rows_of(stitch.join([twice])) == [coffee, coffee]
+  expect sources_of(stitch.join([twice, download("b", days(5, 15), [coffee, coffee, coffee])]))
+    == ["a0 b0", "a1 b1", "b2"]
+}
+
+test "adding the same export twice changes nothing, whatever it's called" {
+  a = download("a", days(1, 10), [paid(8, "cafe"), paid(8, "cafe")])
+  b = download("b", days(5, 15), [paid(8, "cafe")])
+  again = download(each("a", "a (1)"), a.period, a.rows)
+  expect stitch.join([a, again, b, again]) == stitch.join([a, b])
+}
+
+test "different exports can't share a name" {
+  a = download("a", days(1, 10), [paid(8, "cafe")])
+  expect stitch.join([a, download("a", a.period, [])]) fails NameClash { name: "a" }
+  expect stitch.join([a, download("a", days(1, 11), a.rows)]) fails NameClash { name: "a" }
+  expect stitch.join([
+    a,
+    download("b", a.period, a.rows),
+    download("b", a.period, []),
+  ]) fails NameClash { name: "b" }
+}
+
+test "a field that isn't stable is shown as the latest export has it" {
+  history = stitch.join([
+    download("a", days(1, 10), [paid(8, "cafe", memo: "unsorted")]),
+    download("b", days(5, 15), [paid(8, "cafe", memo: "food")]),
+  ])
+  expect rows_of(history) == [paid(8, "cafe", memo: "food")]
+}
+
+test "among look-alikes, rows that are equal in every field are merged with each other" {
+  tea = paid(8, "cafe", memo: "tea")
+  bun = paid(8, "cafe", memo: "bun")
+  history = stitch.join([
+    download("a", days(1, 10), [tea, bun]),
+    download("b", days(8, 15, starts_partway: true), [bun]),
+  ])
+  expect rows_of(history) == [tea, bun]
+  expect sources_of(history) == ["a0", "a1 b0"]
+}
+
+test "rows are sorted by date, and keep their export's order within a day" {
+  history = stitch.join([
+    download("a", days(1, 10), [paid(9, "zoo"), paid(9, "bus"), paid(2, "rent"), paid(9, "zoo")]),
+  ])
+  expect sources_of(history) == ["a2", "a0", "a1", "a3"]
+}
+
+test "an export with no rows still covers its period" {
+  history = stitch.join([download("a", days(1, 10), []), download("b", days(15, 20), [])])
+  expect history.gaps == [Gap { first: march(11), last: march(14), is_partly_covered: false }]
+}

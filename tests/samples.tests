@@ -1,0 +1,40 @@
+// Short ways to write the tests' inputs.
+
+import stitch { Export, History, Period }
+import time { Date }
+
+pub fn march(day: Int) -> Date { Date.of(2026, 3, day) else panic("March has no such day") }
+
+pub fn days(
+  first: Int,
+  last: Int,
+  starts_partway: Bool = false,
+  ends_partway: Bool = false,
+) -> Period {
+  Period { first: march(first), last: march(last), starts_partway, ends_partway }
+}
+
+// The memo is the field that may change between exports.
+pub data Payment { day: Int, payee: Text, cents: Int, memo: Text = "" }
+
+pub Payment is stitch.Record {
+  fn date(self) -> Date { march(@day) }
+  fn stable_fields(self) -> (Text, Int) { (@payee, @cents) }
+}
+
+pub fn paid(day: Int, payee: Str, cents: Int = 350, memo: Str = "") -> Payment {
+  Payment { day, payee, cents, memo }
+}
+
+pub fn download(name: Str, period: Period, take rows: List<Payment>) -> Export<Payment> {
+  Export { name, period, rows }
+}
+
+pub fn rows_of(history: History<Payment>) -> List<Payment> {
+  history.entries.map(entry => entry.row)
+}
+
+// Each entry's sources, where "a0 b2" means row 0 of export a and row 2 of export b.
+pub fn sources_of(history: History<Payment>) -> List<Text> {
+  history.entries.map(entry => entry.sources.map(s => "{s.export_name}{s.row_index}").join(" "))
+}
