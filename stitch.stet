@@ -17,6 +17,8 @@ pub type History<Row> = history.History<Row>
 pub type Entry<Row> = history.Entry<Row>
 pub type Source = history.Source
 pub type Gap = gaps.Gap
+pub type Disagreement = history.Disagreement
+pub type DisagreementKind = history.DisagreementKind
 
 pub type BackwardPeriod = period.BackwardPeriod
 pub type NameClash = input.NameClash

@@ -1,14 +1,20 @@
-// What the caller gets back: one history, with the sources of each row.
+// What the caller gets back: one history, the sources of each row, and what needs a second look.
 
 import ./exports { Export, Record }
 import ./gaps { Gap, find_gaps }
 import ./overlap { Event, row_at }
+import ./period { DayPart, covered_part }
 
 pub data History<Row> {
   // In order of date.
   entries: List<Entry<Row>>,
   // The days that no export fully covers, between the first that any covers and the last.
   gaps: List<Gap>,
+  // In order of entry, and then of export.
+  disagreements: List<Disagreement>,
+  // The indexes of entries that may each stand for several rows, because they were merged from
+  // different parts of a day that no export fully covers.
+  possible_repeats: List<Size>,
 }
 
 // One thing that happened. Its sources are in the order in which their exports were given.
@@ -17,13 +23,26 @@ pub data Entry<Row> { row: Row, sources: List<Source> }
 // A row of an export. The index counts from 0.
 pub data Source { export_name: Text, row_index: Size }
 
+// An export that's at odds with the entry at this index.
+pub data Disagreement { entry_index: Size, export_name: Text, kind: DisagreementKind }
+
+// :missing means that the export fully covers the entry's date, and doesn't list it.
+// :outside_period means that the export lists it, on a date that isn't in the export's period.
+pub type DisagreementKind = missing | outside_period
+
 pub fn history_of<Row: Record>(exports: [Export<Row>], take events: List<Event>) -> History<Row> {
   events.sort_by(event => (event.shown.export_index, event.shown.row_index))
   events.sort_by_int(event => row_at(exports, event.shown).date().day_number())
-  History {
-    entries: events.map(event => entry_of(exports, event)),
-    gaps: find_gaps(exports.map(given => given.period)),
+  entries = events.map(event => entry_of(exports, event))
+  gaps = find_gaps(exports.map(given => given.period))
+  disagreements = find_disagreements(exports, entries)
+
+  var possible_repeats = List<Size>()
+  for at, event in events {
+    if may_be_repeat(exports, event) { possible_repeats.push(at) }
   }
+
+  History { entries, gaps, disagreements, possible_repeats }
 }
 
 fn entry_of<Row: Record>(exports: [Export<Row>], event: Event) -> Entry<Row> {
@@ -33,4 +52,49 @@ fn entry_of<Row: Record>(exports: [Export<Row>], event: Event) -> Entry<Row> {
   })
 
   Entry { row: row_at(exports, event.shown), sources }
+}
+
+fn find_disagreements<Row: Record>(
+  exports: [Export<Row>],
+  entries: [Entry<Row>],
+) -> List<Disagreement> {
+  var found = List<Disagreement>()
+  for entry_index, entry in entries {
+    for given in exports {
+      if disagreement(given, entry) is some(kind) {
+        found.push(Disagreement { entry_index, export_name: given.name, kind })
+      }
+    }
+  }
+
+  found
+}
+
+fn disagreement<Row: Record>(given: Export<Row>, entry: Entry<Row>) -> DisagreementKind? {
+  if entry.sources.first_where(source => source.export_name == given.name) is some(source) {
+    if part_of_day(given, given.rows[source.row_index]) is :nothing { return :outside_period }
+  } else if part_of_day(given, entry.row) is :whole {
+    return :missing
+  }
+
+  none
+}
+
+fn may_be_repeat<Row: Record>(exports: [Export<Row>], event: Event) -> Bool {
+  row = row_at(exports, event.shown)
+  parts = event.places.map(place => part_of_day(exports[place.export_index], row))
+  not must_nest(parts) and not exports.any(given => part_of_day(given, row) is :whole)
+}
+
+// Whether one of these parts of a day is sure to contain the others, so that its count is right for
+// them all.
+fn must_nest(parts: [DayPart]) -> Bool {
+  parts.size <= 1
+    or parts.has(:whole)
+    or parts.all(part => part is :beginning)
+    or parts.all(part => part is :end)
+}
+
+fn part_of_day<Row: Record>(given: Export<Row>, row: Row) -> DayPart {
+  covered_part(given.period, row.date().day_number())
 }

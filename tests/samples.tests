@@ -1,6 +1,6 @@
 // Short ways to write the tests' inputs.
 
-import stitch { Export, History, Period }
+import stitch { Disagreement, Export, History, Period }
 import time { Date }
 
 pub fn march(day: Int) -> Date { Date.of(2026, 3, day) else panic("March has no such day") }
@@ -37,4 +37,8 @@ pub fn rows_of(history: History<Payment>) -> List<Payment> {
 // Each entry's sources, where "a0 b2" means row 0 of export a and row 2 of export b.
 pub fn sources_of(history: History<Payment>) -> List<Text> {
   history.entries.map(entry => entry.sources.map(s => "{s.export_name}{s.row_index}").join(" "))
+}
+
+pub fn missing(entry_index: Size, export_name: Str) -> Disagreement {
+  Disagreement { entry_index, export_name, kind: :missing }
 }
