@@ -7,11 +7,13 @@ import ./src/exports as input
 import ./src/gaps
 import ./src/history
 import ./src/overlap
+import ./src/pairing
 import ./src/period
 
 pub trait Record = input.Record
 pub type Export<Row> = input.Export<Row>
 pub type Period = period.Period
+pub type Window = pairing.Window
 
 pub type History<Row> = history.History<Row>
 pub type Entry<Row> = history.Entry<Row>
@@ -25,7 +27,10 @@ pub type NameClash = input.NameClash
 
 // Joins exports into one history. Give the oldest download first, since a row is shown as the
 // latest export has it. The rows of an export may be in any order.
-pub fn join<Row: Record>(exports: [Export<Row>]) -> History<Row> fails NameClash {
+pub fn join<Row: Record>(exports: [Export<Row>], window: Window = Window {}) -> History<Row>
+    fails NameClash {
   distinct = input.without_repeats(exports)
-  history.history_of(distinct, overlap.find_events(distinct))
+  var events = overlap.find_events(distinct)
+  pairing.replace_provisional(distinct, edit events, window)
+  history.history_of(distinct, events)
 }

@@ -12,6 +12,9 @@ pub trait Record: Equal + Copy + Owned {
 
   // The fields that are the same in every export of this row, as one value such as a tuple.
   stable_fields(self) -> Self.Stable uses nothing
+
+  // Whether a final row may later take this one's place, as with a pending payment.
+  is_provisional(self) -> Bool uses nothing { false }
 }
 
 // One download. Results refer to it by its name.

@@ -17,16 +17,17 @@ pub data History<Row> {
   possible_repeats: List<Size>,
 }
 
-// One thing that happened. Its sources are in the order in which their exports were given.
+// One thing that happened. Its sources are in the order in which their exports were given, and
+// include any provisional rows that it replaced.
 pub data Entry<Row> { row: Row, sources: List<Source> }
 
 // A row of an export. The index counts from 0.
-pub data Source { export_name: Text, row_index: Size }
+pub data Source { export_name: Text, row_index: Size, is_provisional: Bool }
 
 // An export that's at odds with the entry at this index.
 pub data Disagreement { entry_index: Size, export_name: Text, kind: DisagreementKind }
 
-// :missing means that the export fully covers the entry's date, and doesn't list it.
+// :missing means that the export fully covers the entry's date, and doesn't list it in any form.
 // :outside_period means that the export lists it, on a date that isn't in the export's period.
 pub type DisagreementKind = missing | outside_period
 
@@ -49,6 +50,7 @@ fn entry_of<Row: Record>(exports: [Export<Row>], event: Event) -> Entry<Row> {
   sources = event.places.sorted_by(place => place.export_index).map(place => Source {
     export_name: exports[place.export_index].name,
     row_index: place.row_index,
+    is_provisional: row_at(exports, place).is_provisional(),
   })
 
   Entry { row: row_at(exports, event.shown), sources }
@@ -82,7 +84,8 @@ fn disagreement<Row: Record>(given: Export<Row>, entry: Entry<Row>) -> Disagreem
 
 fn may_be_repeat<Row: Record>(exports: [Export<Row>], event: Event) -> Bool {
   row = row_at(exports, event.shown)
-  parts = event.places.map(place => part_of_day(exports[place.export_index], row))
+  same_day = event.places.filter(place => row_at(exports, place).date() == row.date())
+  parts = same_day.map(place => part_of_day(exports[place.export_index], row))
   not must_nest(parts) and not exports.any(given => part_of_day(given, row) is :whole)
 }
 

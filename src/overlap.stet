@@ -35,8 +35,8 @@ fn all_places<Row: Record>(exports: [Export<Row>]) -> List<Place> {
 }
 
 // Rows with the same identity are look-alikes, and only counting can tell how many there were.
-fn identity<Row: Record>(row: Row) -> (Int, Row.Stable) {
-  (row.date().day_number(), row.stable_fields())
+fn identity<Row: Record>(row: Row) -> (Int, Bool, Row.Stable) {
+  (row.date().day_number(), row.is_provisional(), row.stable_fields())
 }
 
 // Reorders one export's look-alikes, so that a row that's equal in every field to one of `model`

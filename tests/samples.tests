@@ -15,15 +15,20 @@ pub fn days(
 }
 
 // The memo is the field that may change between exports.
-pub data Payment { day: Int, payee: Text, cents: Int, memo: Text = "" }
+pub data Payment { day: Int, payee: Text, cents: Int, memo: Text = "", is_pending: Bool = false }
 
 pub Payment is stitch.Record {
   fn date(self) -> Date { march(@day) }
   fn stable_fields(self) -> (Text, Int) { (@payee, @cents) }
+  fn is_provisional(self) -> Bool { @is_pending }
 }
 
 pub fn paid(day: Int, payee: Str, cents: Int = 350, memo: Str = "") -> Payment {
   Payment { day, payee, cents, memo }
+}
+
+pub fn pending(day: Int, payee: Str, cents: Int = 350) -> Payment {
+  Payment { day, payee, cents, is_pending: true }
 }
 
 pub fn download(name: Str, period: Period, take rows: List<Payment>) -> Export<Payment> {
