@@ -6,6 +6,7 @@ import ./period { Period }
 // What stitching has to know about a row.
 pub trait Record: Equal + Copy + Owned {
   type Stable: Key + Copy + Owned
+  type Lasting: Key + Copy + Owned = ()
 
   // The date by which exports select their rows.
   date(self) -> Date uses nothing
@@ -15,6 +16,10 @@ pub trait Record: Equal + Copy + Owned {
 
   // Whether a final row may later take this one's place, as with a pending payment.
   is_provisional(self) -> Bool uses nothing { false }
+
+  // If some stable fields may change when a row becomes final, as a tip changes an amount, these
+  // are the ones that last. Rows that didn't pair by their stable fields may pair by these.
+  lasting_fields(self) -> Self.Lasting? uses nothing { none }
 }
 
 // One download. Results refer to it by its name.

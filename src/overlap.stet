@@ -6,8 +6,9 @@ import ./exports { Export, Record }
 pub data Place { export_index: Size, row_index: Size }
 
 // One thing that happened, and the rows that list it, of which each export has at most one. The
-// history shows the row at `shown`, which is one of them.
-pub data Event { shown: Place, places: List<Place> }
+// history shows the row at `shown`, which is one of them. It `is_paired` once its provisional rows
+// have joined its final ones.
+pub data Event { shown: Place, places: List<Place>, is_paired: Bool = false }
 
 pub fn row_at<Row: Record>(exports: [Export<Row>], place: Place) -> read Row {
   exports[place.export_index].rows[place.row_index]

@@ -14,15 +14,22 @@ data Batch { day: Int, export_indexes: List<Size>, event_indexes: List<Int> }
 // The indexes of two events, or of two batches.
 data Pair { provisional: Int, final: Int }
 
-// Folds each provisional event that has a final form into that form.
+// Folds each provisional event that has a final form into that form. Exact matches are made first,
+// so that a looser match can't break one up.
 pub fn replace_provisional<Row: Record>(
   exports: [Export<Row>],
   edit events: List<Event>,
   window: Window,
 ) {
+  merge_pairs(edit events, find_pairs(exports, events, window, row => some(row.stable_fields())))
+  merge_pairs(edit events, find_pairs(exports, events, window, row => row.lasting_fields()))
+}
+
+fn merge_pairs(edit events: List<Event>, pairs: [Pair]) {
   var is_replaced = List.filled(events.size, false)
-  for pair in find_pairs(exports, events, window) {
+  for pair in pairs {
     events[pair.final].places.append(events[pair.provisional].places)
+    events[pair.final].is_paired = true
     is_replaced[pair.provisional] = true
   }
 
@@ -31,12 +38,19 @@ pub fn replace_provisional<Row: Record>(
   }
 }
 
-fn find_pairs<Row: Record>(exports: [Export<Row>], events: [Event], window: Window) -> List<Pair> {
-  var provisionals = Map<Row.Stable, List<Int>>(), finals = Map<Row.Stable, List<Int>>()
+fn find_pairs<Row: Record, Fields: Key + Copy + Owned>(
+  exports: [Export<Row>],
+  events: [Event],
+  window: Window,
+  fields_to_match: fn(Row) -> Fields?,
+) -> List<Pair> {
+  var provisionals = Map<Fields, List<Int>>(), finals = Map<Fields, List<Int>>()
   for at, event in events {
+    if event.is_paired { continue }
     row = row_at(exports, event.shown)
+    fields = fields_to_match(row) else continue
     edit side = if row.is_provisional() { provisionals } else { finals }
-    side.get_or_insert(row.stable_fields(), []).push(at)
+    side.get_or_insert(fields, []).push(at)
   }
 
   var pairs = List<Pair>()

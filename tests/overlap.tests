@@ -1,4 +1,5 @@
-import stitch { Gap, NameClash }
+import stitch { Export, Gap, NameClash }
+import time { Date }
 import ./samples { Payment, days, download, march, paid, rows_of, sources_of }
 
 test "no exports make an empty history" {
@@ -70,4 +71,20 @@ test "rows are sorted by date, and keep their export's order within a day" {
 test "an export with no rows still covers its period" {
   history = stitch.join([download("a", days(1, 10), []), download("b", days(15, 20), [])])
   expect history.gaps == [Gap { first: march(11), last: march(14), is_partly_covered: false }]
+}
+
+data Walk { on: Date, minutes: Int, km: F64 }
+
+Walk is stitch.Record {
+  fn date(self) -> Date { @on }
+  fn stable_fields(self) -> Int { @minutes }
+}
+
+test "a record needs only a date and stable fields, and may hold floats" {
+  rows: List<Walk> = [Walk { on: march(8), minutes: 30, km: 2.5 }]
+  history = stitch.join([
+    Export { name: "a", period: days(1, 10), rows },
+    Export { name: "b", period: days(5, 15), rows },
+  ])
+  expect history.entries.map(entry => entry.row) == rows
 }

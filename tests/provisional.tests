@@ -85,3 +85,25 @@ test "a row that becomes final on a partly covered day isn't a possible repeat" 
   ])
   expect sources_of(history) == ["a0 b0"] and history.possible_repeats == []
 }
+
+test "a row whose amount changes when it becomes final is paired by its lasting fields" {
+  history = joined([pending(8, "diner", 2000)], [paid(11, "diner", 2400)])
+  expect rows_of(history) == [paid(11, "diner", 2400)] and history.disagreements == []
+}
+
+test "an exact match isn't broken up to make two loose ones" {
+  history = joined(
+    [pending(2, "diner", 1000), pending(8, "diner", 2000)],
+    [paid(9, "diner", 2000), paid(14, "diner", 3000)],
+  )
+  expect sources_of(history) == ["a0", "a1 b0", "b1"]
+}
+
+test "a final row that has replaced an exact match can't replace a loose one too" {
+  history = stitch.join([
+    download("a", days(1, 7), [pending(7, "diner", 1000)]),
+    download("b", days(8, 9), [pending(8, "diner", 2000)]),
+    download("c", days(10, 15), [paid(11, "diner", 2000)]),
+  ])
+  expect sources_of(history) == ["a0", "b0 c0"]
+}

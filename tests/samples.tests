@@ -21,6 +21,11 @@ pub Payment is stitch.Record {
   fn date(self) -> Date { march(@day) }
   fn stable_fields(self) -> (Text, Int) { (@payee, @cents) }
   fn is_provisional(self) -> Bool { @is_pending }
+
+  // Only the diner adds tips.
+  fn lasting_fields(self) -> Text? {
+    if @payee == "diner" { @payee } else { none }
+  }
 }
 
 pub fn paid(day: Int, payee: Str, cents: Int = 350, memo: Str = "") -> Payment {
