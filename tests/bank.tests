@@ -1,0 +1,55 @@
+// Downloads exports from a simulated bank, and compares the history with what really happened.
+// Unlike rules.tests, this knows nothing about how exports are joined.
+
+import random
+import stitch { Export }
+import ./samples { Payment, days, download, paid, pending, rows_of }
+
+// Times are hours, such that hour / 24 is the day of the month.
+data Purchase { made: Int, settled: Int, provisional: Payment, final: Payment }
+
+fn purchase(edit rng: random.Rng, is_redated: Bool) -> Purchase {
+  made = 24 + rng.below(20 * 24)
+  settled = made + rng.below(4 * 24)
+  (payee, tip) = if rng.below(3) == 0 { ("diner", 50) } else { ("cafe", 0) }
+  cents = 300 + 100 * rng.below(2)
+  final_day = (if is_redated { settled } else { made }) / 24
+  Purchase {
+    made,
+    settled,
+    provisional: pending(made / 24, payee, cents),
+    final: paid(final_day, payee, cents + tip),
+  }
+}
+
+fn statement(purchases: [Purchase], first_day: Int, now: Int) -> Export<Payment> {
+  rows = purchases
+    .filter(bought => bought.made <= now)
+    .map(bought => if bought.settled <= now { bought.final } else { bought.provisional })
+    .filter(row => row.day >= first_day)
+  download("hour {now}", days(first_day, now / 24, ends_partway: true), rows)
+}
+
+fn counts(rows: [Payment]) -> Map<Payment, Int> {
+  var counted = Map<Payment, Int>()
+  for row in rows { counted.increment(row) }
+  counted
+}
+
+test "after each download, the history has each purchase once, as the bank now shows it" {
+  var rng = random.new(u64(each(0..150)))
+  is_redated = each(false, true)
+  purchases = List.filled_by(rng.below(150), _ => purchase(edit rng, is_redated))
+
+  var exports = List<Export<Payment>>(), now = 24
+  while now < 26 * 24 {
+    // Each download reaches back far enough to see what became of the last one's pending rows.
+    first_day = max(1, now / 24 - 4 - rng.below(5))
+    now += 1 + rng.below(5 * 24)
+    exports.push(statement(purchases, first_day, now))
+
+    history = stitch.join(exports)
+    expect counts(rows_of(history)) == counts(statement(purchases, 1, now).rows)
+    expect history.disagreements == [] and history.possible_repeats == []
+  }
+}
