@@ -9,7 +9,13 @@ pub data Window { days_before: u16 = 0, days_after: u16 = 7 }
 
 // Events that pairing can't tell apart. Treating them as one node keeps a thousand look-alikes on
 // each side from needing a million edges.
-data Batch { day: Int, export_indexes: List<Size>, event_indexes: List<Int> }
+data Batch {
+  day: Int,
+  // The earliest day on which an export that lists them could have been downloaded.
+  known_by: Int,
+  export_indexes: List<Size>,
+  event_indexes: List<Int>,
+}
 
 // The indexes of two events, or of two batches.
 data Pair { provisional: Int, final: Int }
@@ -72,9 +78,13 @@ fn batches<Row: Record>(exports: [Export<Row>], events: [Event], chosen: [Int]) 
       events[at].places.map(place => place.export_index).sorted(),
     )
   )
-  groups
-    .map(((day, export_indexes), event_indexes) => Batch { day, export_indexes, event_indexes })
-    .sorted_by(batch => batch.day)
+  unsorted = groups.map(((day, export_indexes), event_indexes) => {
+    first_end = export_indexes.map(index => exports[index].period.last.day_number()).min()
+      else panic("an event is in some export")
+    Batch { day, known_by: max(day, first_end), export_indexes, event_indexes }
+  })
+
+  unsorted.sorted_by(batch => batch.day)
 }
 
 // Returns as many pairs of events as there can be, and of those, the closest in time. Giving each
@@ -101,21 +111,25 @@ fn pair_batches(provisionals: [Batch], finals: [Batch], window: Window) -> List<
   pairs
 }
 
-// Returns the pairs of batches whose events may be paired. An export that lists both a provisional
-// row and a final one says that they're two things.
+// Returns the pairs of batches whose events may be paired.
 fn possible_links(provisionals: [Batch], finals: [Batch], window: Window) -> List<Pair> {
   var links = List<Pair>()
   for provisional, batch in provisionals {
     start = finals.partition_point(other => other.day < batch.day - window.days_before)
     end = finals.partition_point(other => other.day <= batch.day + window.days_after)
     for final in start..end {
-      if not batch.export_indexes.any(index => finals[final].export_indexes.has(index)) {
-        links.push(Pair { provisional, final })
-      }
+      if not are_separate(batch, finals[final]) { links.push(Pair { provisional, final }) }
     }
   }
 
   links
+}
+
+// Two rows are separate things if one export lists both, or if the final one may have been exported
+// before the provisional one happened.
+fn are_separate(provisional: Batch, final: Batch) -> Bool {
+  final.known_by < provisional.day
+    or provisional.export_indexes.any(index => final.export_indexes.has(index))
 }
 
 // Finds the cheapest maximum flow from the provisional batches to the final ones. A link costs the

@@ -107,3 +107,11 @@ test "a final row that has replaced an exact match can't replace a loose one too
   ])
   expect sources_of(history) == ["a0", "b0 c0"]
 }
+
+test "yesterday's row isn't taken for today's, if it's in an export that ended yesterday" {
+  history = stitch.join(
+    [download("a", days(1, 7), [paid(7, "cafe")]), download("b", days(8, 9), [pending(8, "cafe")])],
+    Window { days_before: 1 },
+  )
+  expect sources_of(history) == ["a0", "b0"]
+}

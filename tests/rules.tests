@@ -114,10 +114,15 @@ test "a final row appears as often as in the export that has it most" (drawn: Li
 test "no provisional row is left beside a final row that's free to replace it" (
   drawn: List<DrawnExport>,
 ) {
-  entries = joined(drawn).history.entries
+  Joined { exports, history } = joined(drawn)
+  entries = history.entries
   for final in entries.filter(entry => not entry.sources.any(source => source.is_provisional)) {
     for left in entries.filter(entry => may_become(entry.row, final.row)) {
-      expect left.sources.any(source => is_from(final, source.export_name))
+      came_first = final.row.day < left.row.day
+        and exports.any(
+          given => is_from(final, given.name) and given.period.last.day < left.row.day
+        )
+      expect came_first or left.sources.any(source => is_from(final, source.export_name))
     }
   }
 }
