@@ -1,0 +1,89 @@
+// Joins three downloads from a bank, and prints the history with all that needs a second look.
+
+import csv
+import stitch { Export, History, Period }
+import time { Date }
+
+type Usd = Decimal(2)
+
+data Payment { day: Date, payee: Text, amount: Usd, status: Text }
+
+Payment is csv.Csv
+
+Payment is stitch.Record {
+  fn date(self) -> Date { @day }
+  fn stable_fields(self) -> (Text, Usd) { (@payee, @amount) }
+  fn is_provisional(self) -> Bool { @status == "pending" }
+
+  // A tip may change the amount, but a charge never turns into a refund.
+  fn lasting_fields(self) -> (Text, Bool)? { (@payee, @amount < 0) }
+}
+
+const early = """
+  day,payee,amount,status
+  2026-03-02,Rent,900.00,posted
+  2026-03-06,Cafe,3.50,posted
+  2026-03-06,Cafe,3.50,posted
+  2026-03-08,Hotel,100.00,pending
+  2026-03-09,Diner,20.00,pending
+  """
+
+const middle = """
+  day,payee,amount,status
+  2026-03-06,Cafe,3.50,posted
+  2026-03-06,Cafe,3.50,posted
+  2026-03-10,Bus,2.00,posted
+  2026-03-11,Diner,24.00,posted
+  """
+
+const late = """
+  day,payee,amount,status
+  2026-03-27,Cafe,3.50,posted
+  """
+
+fn march(day: Int) -> Date { Date { year: 2026, month: 3, day } }
+
+fn payments(text: Str) -> List<Payment> { csv.decode<Payment>(text, ',') }
+
+fn main() {
+  print_history(stitch.join([
+    // This one was downloaded during the 10th, before the bus ride.
+    Export {
+      name: "early",
+      period: Period(march(1), march(10), ends_partway: true),
+      rows: payments(early),
+    },
+    Export { name: "middle", period: Period(march(5), march(20)), rows: payments(middle) },
+    Export { name: "late", period: Period(march(25), march(31)), rows: payments(late) },
+  ]))
+}
+
+fn print_history(history: History<Payment>) {
+  for entry in history.entries {
+    sources = entry.sources.map(source => "{source.export_name}[{source.row_index}]")
+    Console.print("{describe(entry.row)} from {sources.join(", ")}")
+  }
+
+  for gap in history.gaps {
+    coverage = if gap.is_partly_covered { "Partly covered" } else { "Not covered" }
+    Console.print("{coverage}: {gap.first} to {gap.last}")
+  }
+
+  for disagreement in history.disagreements {
+    problem = match disagreement.kind {
+      :missing => "Missing from"
+      :outside_period => "Outside the period of"
+    }
+
+    payment = history.entries[disagreement.entry_index].row
+    Console.print("{problem} {disagreement.export_name}: {describe(payment)}")
+  }
+
+  for index in history.possible_repeats {
+    Console.print("May have happened more than once: {describe(history.entries[index].row)}")
+  }
+}
+
+fn describe(payment: Payment) -> Text {
+  "{payment.day} {payment.payee} {payment.amount} ({payment.status})"
+}

@@ -1,0 +1,18 @@
+import system { FakeLog, FakeStdout }
+
+test "the demo keeps both coffees, settles the dinner and questions the hotel" {
+  var stdout = FakeStdout.new()
+  code = with Console = edit stdout, Log = FakeLog.new() { main() }
+  expect code == 0
+  expect stdout.out.utf8_lossy().lines() == [
+    "2026-03-02 Rent 900.00 (posted) from early[0]",
+    "2026-03-06 Cafe 3.50 (posted) from early[1], middle[0]",
+    "2026-03-06 Cafe 3.50 (posted) from early[2], middle[1]",
+    "2026-03-08 Hotel 100.00 (pending) from early[3]",
+    "2026-03-10 Bus 2.00 (posted) from middle[2]",
+    "2026-03-11 Diner 24.00 (posted) from early[4], middle[3]",
+    "2026-03-27 Cafe 3.50 (posted) from late[0]",
+    "Not covered: 2026-03-21 to 2026-03-24",
+    "Missing from middle: 2026-03-08 Hotel 100.00 (pending)",
+  ]
+}
