@@ -3,8 +3,8 @@
 import time { Date }
 import ./period { Period }
 
-// What stitching has to know about a row.
-pub trait Record: Equal + Copy + Owned {
+// What stitching has to know about a row. Rows are hashed, so they hold Decimals and not floats.
+pub trait Record: Key + Copy + Owned {
   type Stable: Key + Copy + Owned
   type Lasting: Key + Copy + Owned = ()
 

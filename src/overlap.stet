@@ -19,7 +19,10 @@ pub fn find_events<Row: Record>(exports: [Export<Row>]) -> List<Event> {
   for _, places in all_places(exports).group_by(place => identity(row_at(exports, place))) {
     var listings = places.group_by(place => place.export_index).values()
     listings.sort_by_int(listing => listing.size)
-    for at in 1..listings.size { line_up(exports, listings[at - 1], edit listings[at]) }
+    for at in 1..listings.size {
+      listings[at] = lined_up(exports, listings[at - 1], listings[at])
+    }
+
     events.append(merge_listings(listings))
   }
 
@@ -42,22 +45,24 @@ fn identity<Row: Record>(row: Row) -> (Int, Bool, Row.Stable) {
 
 // Reorders one export's look-alikes, so that a row that's equal in every field to one of `model`
 // takes that row's position. This decides which rows are merged, and never how many.
-fn line_up<Row: Record>(exports: [Export<Row>], model: [Place], edit listing: [Place]) {
+fn lined_up<Row: Record>(exports: [Export<Row>], model: [Place], listing: [Place]) -> List<Place> {
   require model.size <= listing.size
 
-  var is_placed = List.filled_by(
-    listing.size,
-    at => at < model.size and row_at(exports, model[at]) == row_at(exports, listing[at]),
-  )
-  for at, wanted in model {
-    for from in 0..listing.size {
-      if is_placed[at] { break }
-      if not is_placed[from] and row_at(exports, listing[from]) == row_at(exports, wanted) {
-        listing.swap(at, from)
-        is_placed[at] = true
-      }
+  if listing.size == 1 { return listing }
+  var wanted_at = Map<Row, List<Int>>()
+  for at, place in reverse model { wanted_at.get_or_insert(row_at(exports, place), []).push(at) }
+
+  var slots = List<Place?>.filled(listing.size, none), others = Deque<Place>()
+  for place in listing {
+    if edit wanted_at.get(row_at(exports, place)) is some(positions)
+        and positions.pop() is some(at) {
+      slots[at] = place
+    } else {
+      others.push_back(place)
     }
   }
+
+  slots.map(slot => slot else others.pop_front() else panic("there's a row for each slot"))
 }
 
 // Each listing has one export's look-alikes, and the shortest listing comes first. The nth rows of

@@ -73,14 +73,15 @@ test "an export with no rows still covers its period" {
   expect history.gaps == [Gap { first: march(11), last: march(14), is_partly_covered: false }]
 }
 
-data Walk { on: Date, minutes: Int, km: F64 }
+type Km = Decimal(1)
+data Walk { on: Date, minutes: Int, km: Km }
 
 Walk is stitch.Record {
   fn date(self) -> Date { @on }
   fn stable_fields(self) -> Int { @minutes }
 }
 
-test "a record needs only a date and stable fields, and may hold floats" {
+test "a record needs only a date and stable fields" {
   rows: List<Walk> = [Walk { on: march(8), minutes: 30, km: 2.5 }]
   history = stitch.join([
     Export { name: "a", period: days(1, 10), rows },
