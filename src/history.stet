@@ -10,7 +10,7 @@ pub data History<Row> {
   entries: List<Entry<Row>>,
   // The days that no export fully covers, between the first that any covers and the last.
   gaps: List<Gap>,
-  // In order of entry, and then of export.
+  // In order of kind, then of entry, and then of export.
   disagreements: List<Disagreement>,
   // The indexes of entries that may each stand for several rows, because they were merged from
   // different parts of a day that no export fully covers.
@@ -20,6 +20,10 @@ pub data History<Row> {
 // One thing that happened. Its sources are in the order in which their exports were given, and
 // include any provisional rows that it replaced.
 pub data Entry<Row> { row: Row, sources: List<Source> }
+
+pub fn Entry.is_from(self, export_name: Str) -> Bool {
+  @sources.any(source => source.export_name == export_name)
+}
 
 // A row of an export. The index counts from 0.
 pub data Source { export_name: Text, row_index: Size, is_provisional: Bool }
@@ -34,9 +38,11 @@ pub type DisagreementKind = missing | outside_period
 pub fn history_of<Row: Record>(exports: [Export<Row>], take events: List<Event>) -> History<Row> {
   events.sort_by(event => (event.shown.export_index, event.shown.row_index))
   events.sort_by_int(event => row_at(exports, event.shown).date().day_number())
+  for edit event in events { event.places.sort_by_int(place => place.export_index) }
+
   entries = events.map(event => entry_of(exports, event))
   gaps = find_gaps(exports.map(given => given.period))
-  disagreements = find_disagreements(exports, entries)
+  disagreements = find_missing(exports, entries) + find_outside_period(exports, events)
 
   var possible_repeats = List<Size>()
   for at, event in events {
@@ -47,7 +53,7 @@ pub fn history_of<Row: Record>(exports: [Export<Row>], take events: List<Event>)
 }
 
 fn entry_of<Row: Record>(exports: [Export<Row>], event: Event) -> Entry<Row> {
-  sources = event.places.sorted_by(place => place.export_index).map(place => Source {
+  sources = event.places.map(place => Source {
     export_name: exports[place.export_index].name,
     row_index: place.row_index,
     is_provisional: row_at(exports, place).is_provisional(),
@@ -56,15 +62,14 @@ fn entry_of<Row: Record>(exports: [Export<Row>], event: Event) -> Entry<Row> {
   Entry { row: row_at(exports, event.shown), sources }
 }
 
-fn find_disagreements<Row: Record>(
-  exports: [Export<Row>],
-  entries: [Entry<Row>],
-) -> List<Disagreement> {
-  var found = List<Disagreement>()
+fn find_missing<Row: Record>(exports: [Export<Row>], entries: [Entry<Row>]) -> List<Disagreement> {
+  var found = List<Disagreement>(), names_by_day = Map<Int, List<Text>>()
   for entry_index, entry in entries {
-    for given in exports {
-      if disagreement(given, entry) is some(kind) {
-        found.push(Disagreement { entry_index, export_name: given.name, kind })
+    day = entry.row.date().day_number()
+    if not names_by_day.has(day) { names_by_day[day] = names_covering(exports, day) }
+    for export_name in names_by_day[day] {
+      if not entry.is_from(export_name) {
+        found.push(Disagreement { entry_index, export_name, kind: :missing })
       }
     }
   }
@@ -72,14 +77,26 @@ fn find_disagreements<Row: Record>(
   found
 }
 
-fn disagreement<Row: Record>(given: Export<Row>, entry: Entry<Row>) -> DisagreementKind? {
-  if entry.sources.first_where(source => source.export_name == given.name) is some(source) {
-    if part_of_day(given, given.rows[source.row_index]) is :nothing { return :outside_period }
-  } else if part_of_day(given, entry.row) is :whole {
-    return :missing
+fn names_covering<Row: Record>(exports: [Export<Row>], day: Int) -> List<Text> {
+  exports.filter_map(given => if covered_part(given.period, day) is :whole {
+    copy given.name
+  } else {
+    none
+  })
+}
+
+fn find_outside_period<Row: Record>(exports: [Export<Row>], events: [Event]) -> List<Disagreement> {
+  var found = List<Disagreement>()
+  for entry_index, event in events {
+    for place in event.places {
+      given = exports[place.export_index]
+      if part_of_day(given, given.rows[place.row_index]) is :nothing {
+        found.push(Disagreement { entry_index, export_name: given.name, kind: :outside_period })
+      }
+    }
   }
 
-  none
+  found
 }
 
 fn may_be_repeat<Row: Record>(exports: [Export<Row>], event: Event) -> Bool {

@@ -147,5 +147,5 @@ test "exactly the missing rows and the rows outside their periods are reported" 
     }
   }
 
-  expect run.history.disagreements == expected
+  expect run.history.disagreements == expected.sorted_by(found => found.kind is :outside_period)
 }
