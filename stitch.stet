@@ -29,8 +29,23 @@ pub type NameClash = input.NameClash
 // latest export has it. The rows of an export may be in any order.
 pub fn join<Row: Record>(exports: [Export<Row>], window: Window = Window {}) -> History<Row>
     fails NameClash {
+  claim fails == input.has_name_clash(exports)
+  claim if succeeds {
+    gaps.are_gaps_of(result.gaps, exports.map(given => given.period))
+  }
+
+  claim if succeeds {
+    history.reports_what_is_missing(result, input.first_of_each(exports))
+  }
+
   distinct = input.without_repeats(exports)
   var events = overlap.find_events(distinct)
   pairing.replace_provisional(distinct, edit events, window)
-  history.history_of(distinct, events)
+  joined = history.history_of(distinct, events)
+  proof gaps.same_periods_same_gaps(
+    joined.gaps,
+    distinct.map(given => given.period),
+    exports.map(given => given.period),
+  )
+  joined
 }

@@ -33,14 +33,20 @@ NameClash is Shown {
 }
 
 // The name plays no part, since a second download tends to be called "statement (1).csv".
-pub fn is_same<Row: Record>(a: Export<Row>, b: Export<Row>) -> Bool {
+fn is_same<Row: Record>(a: Export<Row>, b: Export<Row>) -> Bool {
   a.period == b.period and a.rows == b.rows
 }
 
 // Leaves out each export that's the same as an earlier one.
 pub fn without_repeats<Row: Record>(exports: [Export<Row>]) -> List<Export<Row>> fails NameClash {
+  claim fails == has_name_clash(exports)
+  claim if succeeds { result == first_of_each(exports) }
+
   var distinct = List<Export<Row>>()
   for at, given in exports {
+    invariant distinct == first_of_each(exports[..at])
+    invariant not has_name_clash(exports[..at])
+
     if exports[..at].any(earlier => earlier.name == given.name and not is_same(earlier, given)) {
       fail NameClash { name: given.name }
     }
@@ -49,4 +55,24 @@ pub fn without_repeats<Row: Record>(exports: [Export<Row>]) -> List<Export<Row>>
   }
 
   distinct
+}
+
+pub spec fn has_name_clash<Row: Record>(exports: [Export<Row>]) -> Bool {
+  any a in exports {
+    any b in exports { a.name == b.name and a != b }
+  }
+}
+
+// The exports that count. Each of the others has the period and rows of one of these.
+pub spec fn first_of_each<Row: Record>(exports: [Export<Row>]) -> [Export<Row>] {
+  claim every kept in result { exports.has(kept) }
+  claim every given in exports { has_copy(result, given) }
+
+  last = exports.last() else return []
+  earlier = exports[..exports.size - 1]
+  if has_copy(earlier, last) { first_of_each(earlier) } else { first_of_each(earlier) + [last] }
+}
+
+pub spec fn has_copy<Row: Record>(exports: [Export<Row>], wanted: Export<Row>) -> Bool {
+  any given in exports { given.period == wanted.period and given.rows == wanted.rows }
 }

@@ -1,9 +1,9 @@
 // What the caller gets back: one history, the sources of each row, and what needs a second look.
 
 import ./exports { Export, Record }
-import ./gaps { Gap, find_gaps }
+import ./gaps { Gap, are_gaps_of, find_gaps }
 import ./overlap { Event, row_at }
-import ./period { DayPart, covered_part }
+import ./period { DayPart, covered_part, fully_covers }
 
 pub data History<Row> {
   // In order of date.
@@ -36,6 +36,9 @@ pub data Disagreement { entry_index: Size, export_name: Text, kind: Disagreement
 pub type DisagreementKind = missing | outside_period
 
 pub fn history_of<Row: Record>(exports: [Export<Row>], take events: List<Event>) -> History<Row> {
+  claim reports_what_is_missing(result, exports)
+  claim are_gaps_of(result.gaps, exports.map(given => given.period))
+
   events.sort_by(event => (event.shown.export_index, event.shown.row_index))
   events.sort_by_int(event => row_at(exports, event.shown).date().day_number())
   for edit event in events { event.places.sort_by_int(place => place.export_index) }
@@ -63,11 +66,31 @@ fn entry_of<Row: Record>(exports: [Export<Row>], event: Event) -> Entry<Row> {
 }
 
 fn find_missing<Row: Record>(exports: [Export<Row>], entries: [Entry<Row>]) -> List<Disagreement> {
+  claim every report: Disagreement {
+    result.has(report) == is_truly_missing(exports, entries, report)
+  }
+
   var found = List<Disagreement>(), names_by_day = Map<Int, List<Text>>()
   for entry_index, entry in entries {
+    invariant every known, names in names_by_day {
+      every name: Text { names.has(name) == is_covered_by(exports, name, known) }
+    }
+
+    invariant every report: Disagreement {
+      found.has(report)
+        == (report.entry_index < entry_index and is_truly_missing(exports, entries, report))
+    }
+
     day = entry.row.date().day_number()
     if not names_by_day.has(day) { names_by_day[day] = names_covering(exports, day) }
-    for export_name in names_by_day[day] {
+    covering = names_by_day[day]
+    for at, export_name in covering {
+      invariant every report: Disagreement {
+        is_done = report.entry_index < entry_index
+          or (report.entry_index == entry_index and covering[..at].has(report.export_name))
+        found.has(report) == (is_done and is_truly_missing(exports, entries, report))
+      }
+
       if not entry.is_from(export_name) {
         found.push(Disagreement { entry_index, export_name, kind: :missing })
       }
@@ -78,6 +101,8 @@ fn find_missing<Row: Record>(exports: [Export<Row>], entries: [Entry<Row>]) -> L
 }
 
 fn names_covering<Row: Record>(exports: [Export<Row>], day: Int) -> List<Text> {
+  claim every name: Text { result.has(name) == is_covered_by(exports, name, day) }
+
   exports.filter_map(given => if covered_part(given.period, day) is :whole {
     copy given.name
   } else {
@@ -86,6 +111,8 @@ fn names_covering<Row: Record>(exports: [Export<Row>], day: Int) -> List<Text> {
 }
 
 fn find_outside_period<Row: Record>(exports: [Export<Row>], events: [Event]) -> List<Disagreement> {
+  claim every report in result { report.kind is :outside_period }
+
   var found = List<Disagreement>()
   for entry_index, event in events {
     for place in event.places {
@@ -117,4 +144,33 @@ fn must_nest(parts: [DayPart]) -> Bool {
 
 fn part_of_day<Row: Record>(given: Export<Row>, row: Row) -> DayPart {
   covered_part(given.period, row.date().day_number())
+}
+
+// Each entry is reported as missing from exactly the exports that fully cover its date and aren't
+// among its sources.
+pub spec fn reports_what_is_missing<Row: Record>(
+  history: History<Row>,
+  exports: [Export<Row>],
+) -> Bool {
+  every report: Disagreement {
+    if report.kind is :missing {
+      history.disagreements.has(report) == is_truly_missing(exports, history.entries, report)
+    }
+  }
+}
+
+// Whether the report says that an entry is missing from an export, and is right.
+spec fn is_truly_missing<Row: Record>(
+  exports: [Export<Row>],
+  entries: [Entry<Row>],
+  report: Disagreement,
+) -> Bool {
+  entry = entries.get(report.entry_index) else return false
+  report.kind is :missing
+    and is_covered_by(exports, report.export_name, entry.row.date().day_number())
+    and every source in entry.sources { source.export_name != report.export_name }
+}
+
+spec fn is_covered_by<Row: Record>(exports: [Export<Row>], name: Str, day: Int) -> Bool {
+  any given in exports { given.name == name and fully_covers(given.period, day) }
 }

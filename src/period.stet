@@ -32,6 +32,9 @@ pub type DayPart = nothing | beginning | middle | end | whole
 
 // Here and in the rest of the package, a `day` is a Date's day_number.
 pub fn covered_part(period: Period, day: Int) -> DayPart {
+  claim (result is :whole) == fully_covers(period, day)
+  claim (result is not :nothing) == touches(period, day)
+
   first = period.first.day_number()
   last = period.last.day_number()
   if day < first or day > last { return :nothing }
