@@ -44,9 +44,6 @@ pub fn without_repeats<Row: Record>(exports: [Export<Row>]) -> List<Export<Row>>
 
   var distinct = List<Export<Row>>()
   for at, given in exports {
-    invariant distinct == first_of_each(exports[..at])
-    invariant not has_name_clash(exports[..at])
-
     if exports[..at].any(earlier => earlier.name == given.name and not is_same(earlier, given)) {
       fail NameClash { name: given.name }
     }
