@@ -2,7 +2,7 @@
 
 import ./exports { Export, Record }
 import ./gaps { Gap, are_gaps_of, find_gaps }
-import ./overlap { Event, row_at }
+import ./overlap { Event, accounts_for_every_row, row_at }
 import ./period { DayPart, covered_part, fully_covers }
 
 pub data History<Row> {
@@ -36,6 +36,9 @@ pub data Disagreement { entry_index: Size, export_name: Text, kind: Disagreement
 pub type DisagreementKind = missing | outside_period
 
 pub fn history_of<Row: Record>(exports: [Export<Row>], take events: List<Event>) -> History<Row> {
+  // Nobody would notice a lost row, so a bug that loses one has to panic.
+  require accounts_for_every_row(exports, events)
+
   claim reports_what_is_missing(result, exports)
   claim are_gaps_of(result.gaps, exports.map(given => given.period))
 

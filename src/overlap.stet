@@ -14,6 +14,20 @@ pub fn row_at<Row: Record>(exports: [Export<Row>], place: Place) -> read Row {
   exports[place.export_index].rows[place.row_index]
 }
 
+// Whether each row is in exactly one event, and no event has two rows of one export.
+pub fn accounts_for_every_row<Row: Record>(exports: [Export<Row>], events: [Event]) -> Bool {
+  var uses_of = exports.map(given => List.filled(given.rows.size, 0))
+  for event in events {
+    if Set.of(event.places.map(place => place.export_index)).size < event.places.size {
+      return false
+    }
+
+    for place in event.places { uses_of[place.export_index][place.row_index] += 1 }
+  }
+
+  uses_of.all(counts => counts.all(count => count == 1))
+}
+
 pub fn find_events<Row: Record>(exports: [Export<Row>]) -> List<Event> {
   var events = List<Event>()
   for _, places in all_places(exports).group_by(place => identity(row_at(exports, place))) {
