@@ -14,3 +14,14 @@
 5. A row that's missing from an export that fully covers its date is reported, unless it was provisional and has been replaced. An export is never said to lack a row on a day that it covers only partly.
 6. A provisional row is replaced only by a matching final row that's close enough in time, and a final row replaces at most one.
 7. Every day from the first export's start to the last one's end is either fully covered or reported as a gap, and never both.
+
+## Other rules that a user would notice
+- If a row's other fields differ between exports, it's shown as it is in the export that has the most rows with its date and stable fields. Among equals, that's the one given last.
+- Among rows with the same date and stable fields, those that are equal in every field are merged with each other where they can be, and the rest in order.
+- Within a day, entries are in the order of the exports that they're shown from, and then in that export's own order.
+- Once a provisional row is replaced, its entry has the final row's date, and can only be missing from an export that fully covers that date.
+- A final row with an earlier date doesn't replace a provisional row if it's in an export that ended before the provisional row's date.
+- A provisional row whose date or stable fields change while it's still provisional counts as two rows.
+- A day whose beginning is in one export and whose end is in another is still a partly covered gap, since the two may not meet.
+- Rows outside an export's period don't add to what it covers.
+- `columns` ignores spaces around cells and column names when it compares them, but not case. It refuses a whole file for one bad date or one named column that isn't there.

@@ -25,8 +25,8 @@ pub type DisagreementKind = history.DisagreementKind
 pub type BackwardPeriod = period.BackwardPeriod
 pub type NameClash = input.NameClash
 
-// Joins exports into one history. Give the oldest download first, since a row is shown as the
-// latest export has it. The rows of an export may be in any order.
+// Joins exports into one history. Give the oldest download first, since a later export's
+// version of a row is preferred. The rows of an export may be in any order.
 pub fn join<Row: Record>(exports: [Export<Row>], window: Window = Window {}) -> History<Row>
     fails NameClash {
   claim fails == input.has_name_clash(exports)
