@@ -90,7 +90,7 @@ test "rows are read by the names of their columns" {
 Cells are compared as text, so 3.5 and 3.50 differ. For dates in another format, set the layout's `read_date` to a function of your own.
 
 ## What's proved
-- Adding an export again, at the end of the list, gives the same result.
+- Adding an export again, anywhere after its first copy, gives the same result.
 - `join` fails only if two different exports share a name.
 - The gaps hold exactly the days that no export fully covers, between the earliest start and the latest end, and each is rightly marked as partly covered or not.
 - An entry is reported as missing from exactly the exports that fully cover its date and aren't among its sources, leaving out repeated exports. Finding its sources is only tested.

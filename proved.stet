@@ -19,20 +19,47 @@ pub fn join_payments(exports: [Export<Payment>], window: Window) -> History<Paym
   stitch.join(exports, window)
 }
 
+// The repeat may be anywhere in the list. Of two exports that are the same, it's the later one.
 pub proof fn adding_an_export_again_changes_nothing(
   exports: [Export<Payment>],
   more: [Export<Payment>],
   again: Export<Payment>,
+  at: Size,
   window: Window,
 ) {
-  require has_copy(exports, again) and more == exports + [again]
+  require at <= exports.size and has_copy(exports[..at], again)
+  require more == exports[..at] + [again] + exports[at..]
 
   claim if stitch.join(exports, window) returns once {
     if stitch.join(more, window) returns twice { twice == once }
   }
 
-  // Under its own name, it doesn't cause a refusal either.
-  claim if exports.has(again) { has_name_clash(more) == has_name_clash(exports) }
+  // Under its own name or a new one, it doesn't cause a refusal either.
+  claim if exports.has(again) or exports.all(given => given.name != again.name) {
+    has_name_clash(more) == has_name_clash(exports)
+  }
 
+  repeat_is_left_out(exports[..at], again, exports[at..])
+  prove exports[..at] + exports[at..] == exports
   prove first_of_each(more) == first_of_each(exports)
+  prove every given in exports { more.has(given) }
+  prove every given in more { given == again or exports.has(given) }
+}
+
+proof fn repeat_is_left_out(
+  earlier: [Export<Payment>],
+  again: Export<Payment>,
+  later: [Export<Payment>],
+) {
+  require has_copy(earlier, again)
+
+  claim first_of_each(earlier + [again] + later) == first_of_each(earlier + later)
+
+  if later.last() is some(last) {
+    between = later[..later.size - 1]
+    repeat_is_left_out(earlier, again, between)
+    prove (earlier + [again] + later)[..earlier.size + later.size] == earlier + [again] + between
+    prove (earlier + later)[..earlier.size + later.size - 1] == earlier + between
+    prove has_copy(earlier + [again] + between, last) == has_copy(earlier + between, last)
+  }
 }

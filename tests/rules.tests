@@ -69,9 +69,22 @@ fn has_all_of(period: Period, day: Int) -> Bool {
     and (day < period.last.day or (day == period.last.day and not period.ends_partway))
 }
 
-test "adding any export again changes nothing" (drawn: List<DrawnExport>, pick: u8) {
-  if drawn.is_empty() { return }
-  expect joined(drawn + [drawn[Int(pick) % drawn.size]]).history == joined(drawn).history
+test "adding any export again, anywhere after it, changes nothing" (
+  drawn: List<DrawnExport>,
+  repeats: List<(u8, u8, Bool)>,
+) {
+  Joined { exports, history } = joined(drawn)
+  if exports.is_empty() { return }
+  expect stitch.join(exports + exports, window) == history
+
+  var more = copy exports
+  for nth, (pick, distance, is_renamed) in repeats {
+    original = Int(pick) % more.size
+    name = if is_renamed { "copy {nth}" } else { copy more[original].name }
+    again = Export { ..more[original], name }
+    more.insert(original + 1 + Int(distance) % (more.size - original), again)
+    expect stitch.join(more, window) == history
+  }
 }
 
 test "each row is a source of exactly one entry, which no other row of its export shares" (
