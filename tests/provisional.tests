@@ -1,4 +1,5 @@
-import stitch { History, Window }
+import stitch { Export, History, Period, Window }
+import time { Date }
 import ./samples { Payment, days, download, missing, paid, pending, rows_of, sources_of }
 
 // Joins a download from the middle of the 10th with one of the whole month.
@@ -114,4 +115,25 @@ test "yesterday's row isn't taken for today's, if it's in an export that ended y
     Window { days_before: 1 },
   )
   expect sources_of(history) == ["a0", "b0"]
+}
+
+data Invoice { day: Int, is_open: Bool }
+
+Invoice is stitch.Record {
+  fn date(self) -> Date { Date.from_day_number(@day) }
+  fn stable_fields(self) -> Int { 0 }
+  fn is_provisional(self) -> Bool { @is_open }
+}
+
+test "the widest window reaches exactly as far as it says, in both directions" {
+  delay = each(-65_536, -65_535, 65_535, 65_536)
+  period = Period(Date.from_day_number(-70_000), Date.from_day_number(70_000))
+  history = stitch.join(
+    [
+      Export { name: "a", period, rows: List.filled(3, Invoice { day: 0, is_open: true }) },
+      Export { name: "b", period, rows: List.filled(3, Invoice { day: delay, is_open: false }) },
+    ],
+    Window { days_before: 65_535, days_after: 65_535 },
+  )
+  expect history.entries.size == if delay.abs() == 65_535 { 3 } else { 6 }
 }
