@@ -3,7 +3,7 @@
 ## Open questions about the spec
 - **One export stops partway through a day, another starts partway through it, and both list the same row. Is that one row or two?** Nothing in the exports can tell. The history has one, and lists it in `possible_repeats`.
 - **Does a disputed row stay in the history?** It does, even if it's a provisional row that vanished without a final form, such as a canceled hold. The disagreement points to it, and the caller may drop it.
-- **What is "the same export"?** One with the same period and the same rows in the same order, whatever its name. Its first name is the one that's reported.
+- **What is "the same export"?** One with the same period and the same rows in the same order, whatever its name. Its first name is the one that's reported. So two different slices from the middle of one day count as one export if they list the very same rows, and nothing is put in `possible_repeats`.
 - **May a provisional row be replaced by a final row of its own export?** No. An export that lists both is taken to say that two things happened.
 
 ## Rules that must always hold
@@ -20,6 +20,7 @@
 - Among rows with the same date and stable fields, those that are equal in every field are merged with each other where they can be, and the rest in order.
 - Within a day, entries are in the order of the exports that they're shown from, and then in that export's own order.
 - Once a provisional row is replaced, its entry has the final row's date, and can only be missing from an export that fully covers that date.
+- A provisional row that's a possible repeat stays one after it's replaced, even if an export fully covers its final date.
 - A final row with an earlier date doesn't replace a provisional row if it's in an export that ended before the provisional row's date.
 - A provisional row whose date or stable fields change while it's still provisional counts as two rows.
 - A day whose beginning is in one export and whose end is in another is still a partly covered gap, since the two may not meet.

@@ -129,8 +129,17 @@ fn find_outside_period<Row: Record>(exports: [Export<Row>], events: [Event]) -> 
   found
 }
 
+// A paired event's provisional rows may have been merged on another day than the one it's shown on.
 fn may_be_repeat<Row: Record>(exports: [Export<Row>], event: Event) -> Bool {
-  row = row_at(exports, event.shown)
+  shown = row_at(exports, event.shown)
+  if is_merged_in_doubt(exports, event, shown) { return true }
+  event.is_paired
+    and event.places.first_where(place => row_at(exports, place).is_provisional()) is some(replaced)
+    and is_merged_in_doubt(exports, event, row_at(exports, replaced))
+}
+
+// Whether the event's rows with this row's date may be from parts of that day that don't overlap.
+fn is_merged_in_doubt<Row: Record>(exports: [Export<Row>], event: Event, row: Row) -> Bool {
   same_day = event.places.filter(place => row_at(exports, place).date() == row.date())
   parts = same_day.map(place => part_of_day(exports[place.export_index], row))
   not must_nest(parts) and not exports.any(given => part_of_day(given, row) is :whole)
