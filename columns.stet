@@ -7,8 +7,8 @@ import csv
 import time { Date }
 import ./stitch
 
-// Which columns matter, by their names in the header. Cells are compared as text, apart from spaces
-// around them.
+// Which columns matter, by their names in the header. Names and cells are compared as text, apart
+// from spaces around them.
 pub data Layout {
   date: Text,
   stable: List<Text>,
@@ -44,7 +44,9 @@ pub Row is stitch.Record {
 }
 
 // Returns a cell, or none if this row's export has no such column.
-pub fn Row.get(self, column: Str) -> Str? { @cells[try @header.find_where(name => name == column)] }
+pub fn Row.get(self, column: Str) -> Str? {
+  @cells[try @header.find_where(name => name == column.trim())]
+}
 
 pub type LayoutError = no_column(name: Text) | bad_date(line: Size, cell: Text)
 
@@ -61,13 +63,15 @@ LayoutError is Shown {
 pub fn read_csv(text: Str, layout: Layout, separator: csv.Separator = ',') -> List<Row>
     fails csv.ParseError | LayoutError {
   var reader = csv.named_reader(text, separator)
-  header = Frozen.of(reader.names.map(name => copy name.trim()))
+  reader.rename_columns(name => name.trim())
+  header = Frozen.of(reader.names)
 
   // A misspelled column is refused, since ignoring it would merge rows that differ.
   date_at = position(header, layout.date)
   stable_at = layout.stable.map(name => position(header, name))
   lasting_at = layout.lasting.map(names => names.map(name => position(header, name)))
-  marker = layout.provisional.map(given => (position(header, given.column), copy given.value))
+  marker =
+    layout.provisional.map(given => (position(header, given.column), copy given.value.trim()))
 
   var rows = List<Row>()
   while reader.next() {
@@ -88,7 +92,7 @@ pub fn read_csv(text: Str, layout: Layout, separator: csv.Separator = ',') -> Li
 }
 
 fn position(header: [Text], column: Str) -> Int fails LayoutError {
-  header.find_where(name => name == column) else fail :no_column(column)
+  header.find_where(name => name == column.trim()) else fail :no_column(column)
 }
 
 fn trimmed_cells(cells: [Text], positions: [Int]) -> List<Text> {

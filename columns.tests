@@ -67,3 +67,19 @@ test "dates can be read in another format" {
   layout = Layout { date: "Date", stable: ["Payee"], read_date: read_day_first }
   expect read_csv("Date,Payee\n7/3/2026,Cafe", layout).map(row => row.date) == [march(7)]
 }
+
+test "spaces are ignored around the names and the marker that the caller gives" {
+  layout = Layout {
+    date: " Date",
+    stable: ["Payee "],
+    provisional: Marker { column: " Status", value: " Pending" },
+  }
+
+  [row] = read_csv("Payee, Date, Status\nCafe, 2026-03-07, Pending", layout) else panic("one row")
+  expect row.is_provisional and row.get(" Payee") == "Cafe"
+}
+
+test "two columns whose names differ only in spaces are refused, since either could be meant" {
+  header = "Date,Payee,Amount,Status,{each("Amount", " Amount")}"
+  expect read_csv(header, bank()) fails csv.ParseError { kind: :duplicate_column, .. }
+}
