@@ -17,7 +17,7 @@
 
 ## Other rules that a user would notice
 - If a row's other fields differ between exports, it's shown as it is in the export that has the most rows with its date and stable fields. Among equals, that's the one given last.
-- Among rows with the same date and stable fields, those that are equal in every field are merged with each other where they can be, and the rest in order.
+- Among rows with the same date and stable fields, those that are equal in every field are merged with each other where they can be, and the rest in order. Exports are lined up one at a time, from the one with the fewest such rows, and each has a row merged with every row so far. So fields that aren't stable never change how many entries there are.
 - Within a day, entries are in the order of the exports that they're shown from, and then in that export's own order.
 - Once a provisional row is replaced, its entry has the final row's date, and can only be missing from an export that fully covers that date.
 - A provisional row that's a possible repeat stays one after it's replaced, even if an export fully covers its final date.

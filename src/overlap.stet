@@ -33,10 +33,7 @@ pub fn find_events<Row: Record>(exports: [Export<Row>]) -> List<Event> {
   for _, places in all_places(exports).group_by(place => identity(row_at(exports, place))) {
     var listings = places.group_by(place => place.export_index).values()
     listings.sort_by_int(listing => listing.size)
-    for at in 1..listings.size {
-      listings[at] = lined_up(exports, listings[at - 1], listings[at])
-    }
-
+    line_up(exports, edit listings)
     events.append(merge_listings(listings))
   }
 
@@ -57,26 +54,78 @@ fn identity<Row: Record>(row: Row) -> (Int, Bool, Row.Stable) {
   (row.date().day_number(), row.is_provisional(), row.stable_fields())
 }
 
-// Reorders one export's look-alikes, so that a row that's equal in every field to one of `model`
-// takes that row's position. This decides which rows are merged, and never how many.
-fn lined_up<Row: Record>(exports: [Export<Row>], model: [Place], listing: [Place]) -> List<Place> {
-  require model.size <= listing.size
+// Reorders each export's look-alikes, so that rows that are equal in every field have the same
+// position. This decides which rows are merged, and never how many.
+fn line_up<Row: Record>(exports: [Export<Row>], edit listings: List<List<Place>>) {
+  if listings.all(listing => listing.size == 1) { return }
+  var outdated = Map<Row, List<Int>>()
+  for at in 1..listings.size {
+    var latest = Map<Row, List<Int>>()
+    for nth, place in reverse listings[at - 1] {
+      latest.get_or_insert(row_at(exports, place), []).push(nth)
+    }
 
-  if listing.size == 1 { return listing }
-  var wanted_at = Map<Row, List<Int>>()
-  for at, place in reverse model { wanted_at.get_or_insert(row_at(exports, place), []).push(at) }
+    listings[at] = lined_up(exports, listings[at], edit latest, edit outdated)
 
-  var slots = List<Place?>.filled(listing.size, none), others = Deque<Place>()
-  for place in listing {
+    // A version of a row that this export doesn't have may be back in the next.
+    if at + 1 < listings.size {
+      for row, positions in latest {
+        if not positions.is_empty() { outdated.get_or_insert(row, []).extend(positions) }
+      }
+    }
+  }
+}
+
+// A row takes the position of its equal in the latest listing, or else in an earlier one. The
+// others fill the remaining positions in order.
+fn lined_up<Row: Record>(
+  exports: [Export<Row>],
+  listing: [Place],
+  edit latest: Map<Row, List<Int>>,
+  edit outdated: Map<Row, List<Int>>,
+) -> List<Place> {
+  var slots = List<Place?>.filled(listing.size, none)
+  changed = place_equals(exports, listing, edit latest, edit slots)
+  others = place_equals(exports, changed, edit outdated, edit slots)
+  filled_in(slots, others)
+}
+
+// Puts each row in a free slot where it's wanted, and returns those that have none.
+fn place_equals<Row: Record>(
+  exports: [Export<Row>],
+  places: [Place],
+  edit wanted_at: Map<Row, List<Int>>,
+  edit slots: List<Place?>,
+) -> List<Place> {
+  var others = List<Place>()
+  for place in places {
     if edit wanted_at.get(row_at(exports, place)) is some(positions)
-        and positions.pop() is some(at) {
+        and pop_free(edit positions, slots) is some(at) {
       slots[at] = place
     } else {
-      others.push_back(place)
+      others.push(place)
     }
   }
 
-  slots.map(slot => slot else others.pop_front() else panic("there's a row for each slot"))
+  others
+}
+
+fn pop_free(edit positions: List<Int>, slots: [Place?]) -> Int? {
+  while positions.pop() is some(at) {
+    if slots[at] is none { return at }
+  }
+
+  none
+}
+
+fn filled_in(slots: [Place?], others: [Place]) -> List<Place> {
+  var places = List<Place>(), used = 0
+  for slot in slots {
+    places.push(slot else others[used])
+    if slot is none { used += 1 }
+  }
+
+  places
 }
 
 // Each listing has one export's look-alikes, and the shortest listing comes first. The nth rows of

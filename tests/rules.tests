@@ -98,3 +98,15 @@ test "exactly the missing rows and the rows outside their periods are reported" 
 
   expect run.history.disagreements == expected.sorted_by(found => found.kind is :outside_period)
 }
+
+test "fields that aren't stable never change how many entries there are" (drawn: Drawn) {
+  Joined { exports, window, history } = joined(drawn)
+
+  // The export's name keeps two exports that differed only in their memos from becoming the same.
+  rewritten = exports.map(given => Export {
+    ..given,
+    rows: given.rows.map(row => Payment { ..row, memo: given.name }),
+  })
+
+  expect stitch.join(rewritten, window).entries.size == history.entries.size
+}
