@@ -73,3 +73,21 @@ pub spec fn first_of_each<Row: Record>(exports: [Export<Row>]) -> [Export<Row>] 
 pub spec fn has_copy<Row: Record>(exports: [Export<Row>], wanted: Export<Row>) -> Bool {
   any given in exports { given.period == wanted.period and given.rows == wanted.rows }
 }
+
+// Claims use this in place of the key that rows are grouped by, so that they don't share its
+// mistakes.
+pub spec fn look_alike<Row: Record>(a: Row, b: Row) -> Bool {
+  a.date().day_number() == b.date().day_number()
+    and a.is_provisional() == b.is_provisional()
+    and a.stable_fields() == b.stable_fields()
+}
+
+pub spec fn count_like<Row: Record>(given: Export<Row>, row: Row) -> Int {
+  given.rows.count(other => look_alike(other, row))
+}
+
+// Whether this is how often the row is in the export that has it most often.
+pub spec fn is_largest_count<Row: Record>(exports: [Export<Row>], row: Row, count: Int) -> Bool {
+  (every given in exports { count_like(given, row) <= count })
+    and (count == 0 or any given in exports { count_like(given, row) == count })
+}

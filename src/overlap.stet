@@ -1,6 +1,9 @@
 // Removes the overlap between exports by comparing how often each one lists a row.
 
-import ./exports { Export, Record }
+part proofs/overlap
+
+import ./exports { Export, Record, count_like, is_largest_count, look_alike }
+import ./proofs/counting { at_most_one, count_by_holder, is_wanted_at }
 
 // A row's position in a list of exports.
 pub data Place { export_index: Size, row_index: Size }
@@ -29,21 +32,158 @@ pub fn accounts_for_every_row<Row: Record>(exports: [Export<Row>], events: [Even
 }
 
 pub fn find_events<Row: Record>(exports: [Export<Row>]) -> List<Event> {
+  claim has_each_row_once(exports, result)
+  claim every event in result { is_plain(exports, event) and not event.is_paired }
+  claim every row: Row {
+    is_largest_count(exports, row, events_like(exports, result, row))
+  }
+
   var events = List<Event>()
-  for _, places in all_places(exports).group_by(place => identity(row_at(exports, place))) {
-    var listings = places.group_by(place => place.export_index).values()
-    listings.sort_by_int(listing => listing.size)
-    line_up(exports, edit listings)
-    events.append(merge_listings(listings))
+  groups = look_alikes(exports)
+  for at, places in groups {
+    invariant every place: Place {
+      events_with(events, place) == groups[..at].count(group => group.has(place))
+    }
+
+    invariant every event in events { is_plain(exports, event) and not event.is_paired }
+    invariant every event in events {
+      any done in 0..at { groups[done].has(event.shown) }
+    }
+
+    invariant are_shown_together(exports, events)
+
+    events.append(merge_group(exports, places))
+  }
+
+  prove every row: Row {
+    is_largest_count(exports, row, events_like(exports, events, row))
+  } by {
+    largest_count_is_kept(exports, events, row)
   }
 
   events
 }
 
+fn look_alikes<Row: Record>(exports: [Export<Row>]) -> List<List<Place>> {
+  claim every place: Place {
+    result.count(group => group.has(place)) == Int(is_place(exports, place))
+  }
+
+  claim every group in result { has_no_repeats(group) }
+  claim every i, group in result {
+    every j, other in result {
+      every a in group {
+        every b in other { are_alike(exports, a, b) == (i == j) }
+      }
+    }
+  }
+
+  places = all_places(exports)
+  var by_identity = Map<(Int, Bool, Row.Stable), List<Place>>()
+  for at, place in places {
+    invariant every done in places[..at] { by_identity.has(identity_at(exports, done)) }
+    invariant every _, group in by_identity { has_no_repeats(group) }
+    invariant every key, group in by_identity {
+      every one: Place {
+        group.has(one) == (places[..at].has(one) and identity_at(exports, one) == key)
+      }
+    }
+
+    prove not places[..at].has(place)
+    by_identity.get_or_insert(identity(row_at(exports, place)), []).push(place)
+  }
+
+  groups = by_identity.values()
+  spec entries = by_identity.entry_list()
+  prove every i, group in groups {
+    every place: Place {
+      group.has(place)
+        == (is_place(exports, place) and identity_at(exports, place) == entries[i].key)
+    }
+  }
+
+  prove every place in places { groups.any(group => group.has(place)) }
+  prove every place: Place { groups.count(group => group.has(place)) <= 1 } by {
+    at_most_one(groups, group => group.has(place))
+  }
+
+  groups
+}
+
+fn merge_group<Row: Record>(exports: [Export<Row>], places: [Place]) -> List<Event> {
+  proved require has_no_repeats(places)
+  proved require every a in places {
+    every b in places { are_alike(exports, a, b) }
+  }
+
+  claim every place: Place { events_with(result, place) == Int(places.has(place)) }
+  claim every event in result {
+    is_plain(exports, event) and not event.is_paired and places.has(event.shown)
+  }
+
+  claim every a in result {
+    every b in result { a.shown.export_index == b.shown.export_index }
+  }
+
+  var listings = listings_of(places)
+  spec unaligned = listings
+  line_up(exports, edit listings)
+  proof reordering_keeps_listings(unaligned, listings, places)
+  merge_listings(listings)
+}
+
+// Splits look-alikes by their exports, with the shortest listing first.
+fn listings_of(places: [Place]) -> List<List<Place>> {
+  proved require has_no_repeats(places)
+
+  claim are_listings_of(result, places)
+
+  by_export = places.group_by(place => place.export_index)
+  var listings = by_export.values()
+  spec entries = by_export.entry_list()
+  prove every i, listing in listings {
+    every place: Place {
+      listing.has(place) == (places.has(place) and place.export_index == entries[i].key)
+    }
+  }
+
+  prove every i, listing in listings { export_of(listing) == entries[i].key }
+  prove every listing in listings {
+    has_no_repeats(listing) and every place in listing { place.export_index == export_of(listing) }
+  }
+
+  prove listings.all_distinct(listing => export_of(listing))
+  prove every place in places {
+    any listing in listings { listing.has(place) }
+  }
+
+  listings.sort_by_int(listing => listing.size)
+  listings
+}
+
 fn all_places<Row: Record>(exports: [Export<Row>]) -> List<Place> {
+  claim has_no_repeats(result)
+  claim every place: Place { result.has(place) == is_place(exports, place) }
+
   var places = List<Place>()
   for export_index, given in exports {
-    for row_index in 0..given.rows.size { places.push(Place { export_index, row_index }) }
+    invariant every place: Place {
+      places.has(place) == (is_place(exports, place) and place.export_index < export_index)
+    }
+
+    invariant has_no_repeats(places)
+
+    for row_index in 0..given.rows.size {
+      invariant every place: Place {
+        is_done = place.export_index < export_index
+          or (place.export_index == export_index and place.row_index < row_index)
+        places.has(place) == (is_place(exports, place) and is_done)
+      }
+
+      invariant has_no_repeats(places)
+
+      places.push(Place { export_index, row_index })
+    }
   }
 
   places
@@ -57,9 +197,13 @@ fn identity<Row: Record>(row: Row) -> (Int, Bool, Row.Stable) {
 // Reorders each export's look-alikes, so that rows that are equal in every field have the same
 // position. This decides which rows are merged, and never how many.
 fn line_up<Row: Record>(exports: [Export<Row>], edit listings: List<List<Place>>) {
+  claim are_reordered(listings, old listings)
+
   if listings.all(listing => listing.size == 1) { return }
   var outdated = Map<Row, List<Int>>()
   for at in 1..listings.size {
+    invariant are_reordered(listings, old listings)
+
     var latest = Map<Row, List<Int>>()
     for nth, place in reverse listings[at - 1] {
       latest.get_or_insert(row_at(exports, place), []).push(nth)
@@ -84,6 +228,8 @@ fn lined_up<Row: Record>(
   edit latest: Map<Row, List<Int>>,
   edit outdated: Map<Row, List<Int>>,
 ) -> List<Place> {
+  claim is_permutation(result, listing)
+
   var slots = List<Place?>.filled(listing.size, none)
   changed = place_equals(exports, listing, edit latest, edit slots)
   others = place_equals(exports, changed, edit outdated, edit slots)
@@ -97,8 +243,22 @@ fn place_equals<Row: Record>(
   edit wanted_at: Map<Row, List<Int>>,
   edit slots: List<Place?>,
 ) -> List<Place> {
+  claim every place: Place {
+    slots.count_of(some(place)) + result.count_of(place)
+      == (old slots).count_of(some(place)) + places.count_of(place)
+  }
+
+  claim slots.count_of(none) - result.size == (old slots).count_of(none) - places.size
+
   var others = List<Place>()
-  for place in places {
+  for done, place in places {
+    invariant every one: Place {
+      slots.count_of(some(one)) + others.count_of(one)
+        == (old slots).count_of(some(one)) + places[..done].count_of(one)
+    }
+
+    invariant slots.count_of(none) - others.size == (old slots).count_of(none) - done
+
     if edit wanted_at.get(row_at(exports, place)) is some(positions)
         and pop_free(edit positions, slots) is some(at) {
       slots[at] = place
@@ -111,6 +271,8 @@ fn place_equals<Row: Record>(
 }
 
 fn pop_free(edit positions: List<Int>, slots: [Place?]) -> Int? {
+  claim if result is some(at) { 0 <= at < slots.size and slots[at] is none }
+
   while positions.pop() is some(at) {
     if slots[at] is none { return at }
   }
@@ -119,8 +281,19 @@ fn pop_free(edit positions: List<Int>, slots: [Place?]) -> Int? {
 }
 
 fn filled_in(slots: [Place?], others: [Place]) -> List<Place> {
+  proved require slots.count_of(none) == others.size
+
+  claim every place: Place {
+    result.count_of(place) == slots.count_of(some(place)) + others.count_of(place)
+  }
+
   var places = List<Place>(), used = 0
-  for slot in slots {
+  for at, slot in slots {
+    invariant used == slots[..at].count_of(none) and 0 <= used <= others.size
+    invariant every place: Place {
+      places.count_of(place) == slots[..at].count_of(some(place)) + others[..used].count_of(place)
+    }
+
     places.push(slot else others[used])
     if slot is none { used += 1 }
   }
@@ -132,9 +305,93 @@ fn filled_in(slots: [Place?], others: [Place]) -> List<Place> {
 // all the listings are one event. Every event is shown from the last listing, since mixing two
 // exports' rows could show two versions of one event and none of another.
 fn merge_listings(listings: [List<Place>]) -> List<Event> {
+  proved require are_listings(listings)
+
+  claim every place: Place {
+    events_with(result, place) == Int(listings.any(listing => listing.has(place)))
+  }
+
+  claim every event in result { is_well_formed(event) and not event.is_paired }
+  claim every event in result {
+    every place in event.places { listings.any(listing => listing.has(place)) }
+  }
+
+  claim every a in result {
+    every b in result { a.shown.export_index == b.shown.export_index }
+  }
+
   longest = listings.last() else return []
-  List.filled_by(longest.size, nth => Event {
+  events = List.filled_by(longest.size, nth => Event {
     shown: longest[nth],
-    places: listings.filter_map(listing => listing.get(nth)),
+    places: nth_rows(listings, nth),
   })
+
+  prove every nth, event in events {
+    every place: Place {
+      event.places.has(place) == listings.any(listing => listing.get(nth) == place)
+    }
+  }
+
+  prove every listing in listings {
+    every nth, place in listing { nth < events.size and events[nth].places.has(place) }
+  }
+
+  prove every place: Place { events_with(events, place) <= 1 } by {
+    at_most_one(events, event => event.places.has(place))
+  }
+
+  events
+}
+
+fn nth_rows(listings: [List<Place>], nth: Int) -> List<Place> {
+  claim every place: Place {
+    result.has(place) == listings.any(listing => listing.get(nth) == place)
+  }
+
+  claim if are_listings(listings) { result.all_distinct(place => place.export_index) }
+
+  listings.filter_map(listing => listing.get(nth))
+}
+
+pub spec fn is_place<Row: Record>(exports: [Export<Row>], place: Place) -> Bool {
+  place.export_index < exports.size and place.row_index < exports[place.export_index].rows.size
+}
+
+pub spec fn row_of<Row: Record>(exports: [Export<Row>], place: Place) -> Row {
+  require is_place(exports, place)
+
+  exports[place.export_index].rows[place.row_index]
+}
+
+pub spec fn are_alike<Row: Record>(exports: [Export<Row>], a: Place, b: Place) -> Bool {
+  is_place(exports, a)
+    and is_place(exports, b)
+    and look_alike(row_of(exports, a), row_of(exports, b))
+}
+
+pub spec fn events_with(events: [Event], place: Place) -> Int {
+  events.count(event => event.places.has(place))
+}
+
+pub spec fn has_each_row_once<Row: Record>(exports: [Export<Row>], events: [Event]) -> Bool {
+  every place: Place { events_with(events, place) == Int(is_place(exports, place)) }
+}
+
+pub spec fn is_well_formed(event: Event) -> Bool {
+  event.places.has(event.shown) and event.places.all_distinct(place => place.export_index)
+}
+
+// Whether all of an event's rows look like the one that's shown.
+pub spec fn is_plain<Row: Record>(exports: [Export<Row>], event: Event) -> Bool {
+  is_well_formed(event) and every place in event.places { are_alike(exports, place, event.shown) }
+}
+
+pub spec fn lists<Row: Record>(exports: [Export<Row>], event: Event, row: Row) -> Bool {
+  any place in event.places {
+    is_place(exports, place) and look_alike(row_of(exports, place), row)
+  }
+}
+
+pub spec fn events_like<Row: Record>(exports: [Export<Row>], events: [Event], row: Row) -> Int {
+  events.count(event => lists(exports, event, row))
 }
