@@ -1,8 +1,13 @@
 // Pairs provisional rows with their final forms.
 
+part proofs/pairing
+
 import graph
-import ./exports { Export, Record }
-import ./overlap { Event, row_at }
+import ./exports { Export, Record, look_alike }
+import ./overlap {
+  Event, Place, are_alike, events_like, events_with, is_place, is_plain, is_well_formed, lists,
+  row_at, row_of,
+}
 
 // How far a final row's date may be from that of the provisional row that it replaces.
 pub data Window { days_before: u16 = 0, days_after: u16 = 7 }
@@ -27,21 +32,55 @@ pub fn replace_provisional<Row: Record>(
   edit events: List<Event>,
   window: Window,
 ) {
-  merge_pairs(edit events, find_pairs(exports, events, window, row => some(row.stable_fields())))
-  merge_pairs(edit events, find_pairs(exports, events, window, row => row.lasting_fields()))
+  proved require every event in events { is_one_thing(exports, event, window) }
+
+  claim every event in events { is_one_thing(exports, event, window) }
+  claim have_same_rows(exports, events, old events)
+
+  replace_by(exports, edit events, window, row => some(row.stable_fields()))
+  replace_by(exports, edit events, window, row => row.lasting_fields())
 }
 
-fn merge_pairs(edit events: List<Event>, pairs: [Pair]) {
-  var is_replaced = List.filled(events.size, false)
-  for pair in pairs {
-    events[pair.final].places.append(events[pair.provisional].places)
+fn replace_by<Row: Record, Fields: Key + Copy + Owned>(
+  exports: [Export<Row>],
+  edit events: List<Event>,
+  window: Window,
+  fields_to_match: fn(Row) -> Fields?,
+) {
+  proved require every event in events { is_one_thing(exports, event, window) }
+  proved require only_matches(fields_to_match)
+
+  claim every event in events { is_one_thing(exports, event, window) }
+  claim have_same_rows(exports, events, old events)
+
+  pairs = find_pairs(exports, events, window, fields_to_match)
+  for at, pair in pairs {
+    invariant events.size == old events.size
+    invariant every later in at..pairs.size {
+      events[pairs[later].provisional] == (old events)[pairs[later].provisional]
+        and events[pairs[later].final] == (old events)[pairs[later].final]
+    }
+
+    invariant every event in events {
+      event.places.size == 0 or is_one_thing(exports, event, window)
+    }
+
+    invariant every place: Place { events_with(events, place) == events_with(old events, place) }
+    invariant every row: Row {
+      events_like(exports, events, row) == events_like(exports, old events, row)
+    }
+
+    spec provisional = events[pair.provisional]
+    spec final = events[pair.final]
+    places = replace(edit events[pair.provisional].places, [])
+    events[pair.final].places.append(places)
     events[pair.final].is_paired = true
-    is_replaced[pair.provisional] = true
+    proof a_pair_is_one_thing(exports, provisional, final, events[pair.final], window)
   }
 
-  for at, event in take replace(edit events, []) {
-    if not is_replaced[at] { events.push(event) }
-  }
+  spec emptied = events
+  events.retain(event => not event.places.is_empty())
+  proof empty_events_have_no_rows(exports, emptied, events)
 }
 
 fn find_pairs<Row: Record, Fields: Key + Copy + Owned>(
@@ -50,8 +89,25 @@ fn find_pairs<Row: Record, Fields: Key + Copy + Owned>(
   window: Window,
   fields_to_match: fn(Row) -> Fields?,
 ) -> List<Pair> {
+  proved require only_matches(fields_to_match)
+
+  claim every pair in result { is_pair(exports, events, pair, window) }
+  claim share_no_event(result)
+
   var provisionals = Map<Fields, List<Int>>(), finals = Map<Fields, List<Int>>()
   for at, event in events {
+    invariant every fields, chosen in provisionals {
+      chosen.all_distinct(index => index) and every index in chosen {
+        index < at and is_candidate(exports, events, index, true, fields_to_match, fields)
+      }
+    }
+
+    invariant every fields, chosen in finals {
+      chosen.all_distinct(index => index) and every index in chosen {
+        index < at and is_candidate(exports, events, index, false, fields_to_match, fields)
+      }
+    }
+
     if event.is_paired { continue }
     row = row_at(exports, event.shown)
     fields = fields_to_match(row) else continue
@@ -61,35 +117,114 @@ fn find_pairs<Row: Record, Fields: Key + Copy + Owned>(
 
   var pairs = List<Pair>()
   for fields, waiting in provisionals {
+    invariant every pair in pairs { is_pair(exports, events, pair, window) }
+    invariant share_no_event(pairs)
+    invariant every pair in pairs {
+      fields_at(exports, events, pair.provisional, fields_to_match) is some(done)
+        and fields_at(exports, events, pair.final, fields_to_match) == done
+        and not _rest.has(done)
+    }
+
     candidates = finals.get(fields) else continue
-    pairs.append(
-      pair_batches(batches(exports, events, waiting), batches(exports, events, candidates), window)
-    )
+    found = pair_events(exports, events, waiting, candidates, window)
+    prove every pair in found {
+      is_candidate(exports, events, pair.provisional, true, fields_to_match, fields)
+        and is_candidate(exports, events, pair.final, false, fields_to_match, fields)
+    }
+
+    prove every pair in found { is_pair(exports, events, pair, window) }
+    pairs.append(found)
   }
 
   pairs
 }
 
+fn pair_events<Row: Record>(
+  exports: [Export<Row>],
+  events: [Event],
+  waiting: [Int],
+  candidates: [Int],
+  window: Window,
+) -> List<Pair> {
+  proved require waiting.all_distinct(index => index) and candidates.all_distinct(index => index)
+
+  claim share_no_event(result)
+  claim every pair in result {
+    waiting.has(pair.provisional)
+      and candidates.has(pair.final)
+      and are_near_and_apart(exports, events, pair, window)
+  }
+
+  pair_batches(batches(exports, events, waiting), batches(exports, events, candidates), window)
+}
+
 // Returns the batches of the chosen events, in order of day.
 fn batches<Row: Record>(exports: [Export<Row>], events: [Event], chosen: [Int]) -> List<Batch> {
-  groups = chosen.group_by(
-    at => (
-      row_at(exports, events[at].shown).date().day_number(),
-      events[at].places.map(place => place.export_index).sorted(),
-    )
-  )
-  unsorted = groups.map(((day, export_indexes), event_indexes) => {
+  proved require chosen.all_distinct(index => index)
+
+  claim are_disjoint(result) and are_in_order(result)
+  claim every batch in result {
+    every at in batch.event_indexes {
+      chosen.has(at) and belongs(exports, events, at, batch.day, batch.export_indexes)
+    }
+  }
+
+  var groups = Map<(Int, List<Size>), List<Int>>()
+  for done, at in chosen {
+    invariant every _, group in groups { group.all_distinct(index => index) }
+    invariant every key, group in groups {
+      every index in group {
+        chosen[..done].has(index) and belongs(exports, events, index, key.0, key.1)
+      }
+    }
+
+    invariant every key, group in groups {
+      every other_key, other in groups {
+        key == other_key or every index in group { not other.has(index) }
+      }
+    }
+
+    day = row_at(exports, events[at].shown).date().day_number()
+    export_indexes = events[at].places.map(place => place.export_index).sorted()
+    prove belongs(exports, events, at, day, export_indexes)
+    prove not chosen[..done].has(at)
+    groups.get_or_insert((day, export_indexes), []).push(at)
+  }
+
+  var found = List<Batch>()
+  for at, group in groups.entry_list() {
+    invariant found.size == at
+    invariant every i, batch in found {
+      entry = groups.entry_list()[i]
+      batch.day == entry.key.0
+        and batch.export_indexes == entry.key.1
+        and batch.event_indexes == entry.value
+    }
+
+    (day, export_indexes) = group.key
     first_end = export_indexes.map(index => exports[index].period.last.day_number()).min()
       else panic("an event is in some export")
-    Batch { day, known_by: max(day, first_end), export_indexes, event_indexes }
-  })
+    found.push(Batch {
+      day,
+      known_by: max(day, first_end),
+      export_indexes,
+      event_indexes: group.value,
+    })
+  }
 
-  unsorted.sorted_by(batch => batch.day)
+  prove are_disjoint(found)
+  found.sort_by_int(batch => batch.day)
+  found
 }
 
 // Returns as many pairs of events as there can be, and of those, the closest in time. Giving each
 // provisional row the nearest final one wouldn't do, as that may be another's only choice.
 fn pair_batches(provisionals: [Batch], finals: [Batch], window: Window) -> List<Pair> {
+  proved require are_disjoint(provisionals) and are_disjoint(finals) and are_in_order(finals)
+
+  claim share_no_event(result)
+  claim every pair in result { is_from_a_link(provisionals, finals, pair, window) }
+
   links = possible_links(provisionals, finals, window)
   counts = pairs_per_link(provisionals, finals, links)
 
@@ -97,7 +232,23 @@ fn pair_batches(provisionals: [Batch], finals: [Batch], window: Window) -> List<
   var provisionals_used = List.filled(provisionals.size, 0)
   var finals_used = List.filled(finals.size, 0)
   for at, link in links {
+    invariant share_no_event(pairs)
+    invariant every pair in pairs { is_from_a_link(provisionals, finals, pair, window) }
+    invariant provisionals_used.size == provisionals.size and finals_used.size == finals.size
+    invariant every pair in pairs {
+      is_used(provisionals, provisionals_used, pair.provisional)
+        and is_used(finals, finals_used, pair.final)
+    }
+
     for _ in 0..counts[at] {
+      invariant share_no_event(pairs)
+      invariant every pair in pairs { is_from_a_link(provisionals, finals, pair, window) }
+      invariant provisionals_used.size == provisionals.size and finals_used.size == finals.size
+      invariant every pair in pairs {
+        is_used(provisionals, provisionals_used, pair.provisional)
+          and is_used(finals, finals_used, pair.final)
+      }
+
       pairs.push(Pair {
         provisional: provisionals[link.provisional].event_indexes[provisionals_used[link.provisional]],
         final: finals[link.final].event_indexes[finals_used[link.final]],
@@ -113,11 +264,22 @@ fn pair_batches(provisionals: [Batch], finals: [Batch], window: Window) -> List<
 
 // Returns the pairs of batches whose events may be paired.
 fn possible_links(provisionals: [Batch], finals: [Batch], window: Window) -> List<Pair> {
+  proved require are_in_order(finals)
+
+  claim every link in result { is_link(provisionals, finals, link, window) }
+
   var links = List<Pair>()
   for provisional, batch in provisionals {
-    start = finals.partition_point(other => other.day < batch.day - window.days_before)
-    end = finals.partition_point(other => other.day <= batch.day + window.days_after)
+    invariant every link in links { is_link(provisionals, finals, link, window) }
+
+    earliest = batch.day - window.days_before
+    latest = batch.day + window.days_after
+    start = finals.partition_point(other => other.day < earliest)
+    end = finals.partition_point(other => other.day <= latest)
+    prove every final in start..end { earliest <= finals[final].day <= latest }
     for final in start..end {
+      invariant every link in links { is_link(provisionals, finals, link, window) }
+
       if not are_separate(batch, finals[final]) { links.push(Pair { provisional, final }) }
     }
   }
@@ -170,3 +332,46 @@ fn pairs_per_link(provisionals: [Batch], finals: [Batch], links: [Pair]) -> List
 }
 
 data Edge { from: Int, to: Int, capacity: Int, cost: Int = 0 }
+
+// Whether the final row matches the provisional one, and is close enough in time to replace it.
+pub spec fn may_become<Row: Record>(provisional: Row, final: Row, window: Window) -> Bool {
+  provisional.is_provisional()
+    and not final.is_provisional()
+    and fields_match(provisional, final)
+    and window.allows(provisional.date().day_number(), final.date().day_number())
+}
+
+spec fn fields_match<Row: Record>(a: Row, b: Row) -> Bool {
+  a.stable_fields() == b.stable_fields()
+    or (a.lasting_fields() is not none and a.lasting_fields() == b.lasting_fields())
+}
+
+spec fn Window.allows(self, provisional_day: Int, final_day: Int) -> Bool {
+  provisional_day - @days_before <= final_day <= provisional_day + @days_after
+}
+
+// Whether each of an event's rows looks like the one that's shown, or like a single provisional row
+// that may become it.
+pub spec fn is_one_thing<Row: Record>(
+  exports: [Export<Row>],
+  event: Event,
+  window: Window,
+) -> Bool {
+  if not event.is_paired { return is_plain(exports, event) }
+  is_well_formed(event)
+    and any replaced in event.places { replaces(exports, event, replaced, window) }
+}
+
+pub spec fn replaces<Row: Record>(
+  exports: [Export<Row>],
+  event: Event,
+  replaced: Place,
+  window: Window,
+) -> Bool {
+  is_place(exports, replaced)
+    and is_place(exports, event.shown)
+    and may_become(row_of(exports, replaced), row_of(exports, event.shown), window)
+    and every place in event.places {
+      are_alike(exports, place, event.shown) or are_alike(exports, place, replaced)
+    }
+}
