@@ -9,6 +9,7 @@ import ./src/history
 import ./src/overlap
 import ./src/pairing
 import ./src/period
+import ./src/rules
 
 pub trait Record = input.Record
 pub type Export<Row> = input.Export<Row>
@@ -29,19 +30,26 @@ pub type NameClash = input.NameClash
 // version of a row is preferred. The rows of an export may be in any order.
 pub fn join<Row: Record>(exports: [Export<Row>], window: Window = Window {}) -> History<Row>
     fails NameClash {
+  spec counted = input.first_of_each(exports)
+
   claim fails == input.has_name_clash(exports)
   claim if succeeds {
     gaps.are_gaps_of(result.gaps, exports.map(given => given.period))
   }
 
+  claim if succeeds { rules.keeps_each_row(counted, result.entries) }
+  claim if succeeds { result.entries.all(entry => rules.keeps_twins_apart(entry)) }
+  claim if succeeds { rules.counts_overlap_once(counted, result.entries) }
   claim if succeeds {
-    history.reports_what_is_missing(result, input.first_of_each(exports))
+    result.entries.all(entry => rules.merges_only_matches(counted, entry, window))
   }
+
+  claim if succeeds { history.reports_what_is_missing(result, counted) }
 
   distinct = input.without_repeats(exports)
   var events = overlap.find_events(distinct)
   pairing.replace_provisional(distinct, edit events, window)
-  joined = history.history_of(distinct, events)
+  joined = history.history_of(distinct, events, proof_only(window))
   proof gaps.same_periods_same_gaps(
     joined.gaps,
     distinct.map(given => given.period),

@@ -60,10 +60,15 @@ pub spec fn has_name_clash<Row: Record>(exports: [Export<Row>]) -> Bool {
   }
 }
 
+pub spec fn have_distinct_names<Row: Record>(exports: [Export<Row>]) -> Bool {
+  exports.all_distinct(given => given.name)
+}
+
 // The exports that count. Each of the others has the period and rows of one of these.
 pub spec fn first_of_each<Row: Record>(exports: [Export<Row>]) -> [Export<Row>] {
   claim every kept in result { exports.has(kept) }
   claim every given in exports { has_copy(result, given) }
+  claim has_name_clash(exports) or have_distinct_names(result)
 
   last = exports.last() else return []
   earlier = exports[..exports.size - 1]

@@ -1,8 +1,13 @@
 // What the caller gets back: one history, the sources of each row, and what needs a second look.
 
-import ./exports { Export, Record }
+part proofs/history
+
+import ./exports { Export, Record, have_distinct_names, is_largest_count, look_alike }
 import ./gaps { Gap, are_gaps_of, find_gaps }
-import ./overlap { Event, accounts_for_every_row, row_at }
+import ./overlap { Event, Place, accounts_for_every_row, row_at }
+import ./pairing { Window, is_one_thing }
+import ./rules
+import ./proofs/counting { count_in_step }
 import ./period { DayPart, covered_part, fully_covers }
 
 pub data History<Row> {
@@ -35,18 +40,23 @@ pub data Disagreement { entry_index: Size, export_name: Text, kind: Disagreement
 // :outside_period means that the export lists it, on a date that isn't in the export's period.
 pub type DisagreementKind = missing | outside_period
 
-pub fn history_of<Row: Record>(exports: [Export<Row>], take events: List<Event>) -> History<Row> {
-  // Nobody would notice a lost row, so a bug that loses one has to panic.
+pub fn history_of<Row: Record>(
+  exports: [Export<Row>],
+  take events: List<Event>,
+  window: ProofOnly<Window>,
+) -> History<Row> {
+  // Nobody would notice a lost row, so a bug that loses one has to panic. This stays beside the
+  // proofs, which only cover the types of row that they're run for.
   require accounts_for_every_row(exports, events)
+  proved require have_distinct_names(exports) and are_events_of(exports, events, window)
 
+  claim keep_the_rules(exports, result.entries, window)
   claim reports_what_is_missing(result, exports)
   claim are_gaps_of(result.gaps, exports.map(given => given.period))
 
-  events.sort_by(event => (event.shown.export_index, event.shown.row_index))
-  events.sort_by_int(event => row_at(exports, event.shown).date().day_number())
-  for edit event in events { event.places.sort_by_int(place => place.export_index) }
-
-  entries = events.map(event => entry_of(exports, event))
+  put_in_order(exports, edit events, window)
+  entries = entries_of(exports, events)
+  proof entries_keep_the_rules(exports, events, entries, window)
   gaps = find_gaps(exports.map(given => given.period))
   disagreements = find_missing(exports, entries) + find_outside_period(exports, events)
 
@@ -58,7 +68,40 @@ pub fn history_of<Row: Record>(exports: [Export<Row>], take events: List<Event>)
   History { entries, gaps, disagreements, possible_repeats }
 }
 
+fn put_in_order<Row: Record>(
+  exports: [Export<Row>],
+  edit events: List<Event>,
+  window: ProofOnly<Window>,
+) {
+  proved require are_events_of(exports, events, window)
+
+  claim are_events_of(exports, events, window)
+
+  events.sort_by(event => (event.shown.export_index, event.shown.row_index))
+  events.sort_by_int(event => row_at(exports, event.shown).date().day_number())
+  prove are_events_of(exports, events, window)
+
+  spec by_date = events
+  for at in 0..events.size {
+    invariant events.size == by_date.size
+      and every i, event in events { is_reordered(event, by_date[i]) }
+
+    events[at].places.sort_by_int(place => place.export_index)
+  }
+
+  proof order_of_places_is_ignored(exports, by_date, events, window)
+}
+
+fn entries_of<Row: Record>(exports: [Export<Row>], events: [Event]) -> List<Entry<Row>> {
+  claim result.size == events.size
+    and every at, entry in result { is_entry_of(exports, events[at], entry) }
+
+  events.map(event => entry_of(exports, event))
+}
+
 fn entry_of<Row: Record>(exports: [Export<Row>], event: Event) -> Entry<Row> {
+  claim is_entry_of(exports, event, result)
+
   sources = event.places.map(place => Source {
     export_name: exports[place.export_index].name,
     row_index: place.row_index,

@@ -62,3 +62,18 @@ pub proof fn count_either<T: Exact>(
     count_either(items[..items.size - 1], is_either, is_one, is_other)
   }
 }
+
+pub proof fn count_in_step<A: Exact, B: Exact>(
+  a: [A],
+  b: [B],
+  is_wanted_a: fn(A) -> Bool,
+  is_wanted_b: fn(B) -> Bool,
+) {
+  require a.size == b.size and every at in 0..a.size { is_wanted_a(a[at]) == is_wanted_b(b[at]) }
+
+  claim a.count(is_wanted_a) == b.count(is_wanted_b)
+
+  if a.size > 0 {
+    count_in_step(a[..a.size - 1], b[..b.size - 1], is_wanted_a, is_wanted_b)
+  }
+}
