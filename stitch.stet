@@ -45,11 +45,13 @@ pub fn join<Row: Record>(exports: [Export<Row>], window: Window = Window {}) -> 
   }
 
   claim if succeeds { history.reports_what_is_missing(result, counted) }
+  claim if succeeds { rules.reports_each_shortfall(counted, result, window) }
 
   distinct = input.without_repeats(exports)
   var events = overlap.find_events(distinct)
   pairing.replace_provisional(distinct, edit events, window)
   joined = history.history_of(distinct, events, proof_only(window))
+  proof rules.no_shortfall_is_hidden(distinct, joined, window)
   proof gaps.same_periods_same_gaps(
     joined.gaps,
     distinct.map(given => given.period),

@@ -50,7 +50,7 @@ pub fn history_of<Row: Record>(
   require accounts_for_every_row(exports, events)
   proved require have_distinct_names(exports) and are_events_of(exports, events, window)
 
-  claim keep_the_rules(exports, result.entries, window)
+  claim rules.are_kept(exports, result.entries, window)
   claim reports_what_is_missing(result, exports)
   claim are_gaps_of(result.gaps, exports.map(given => given.period))
 

@@ -1,9 +1,13 @@
 // The rules in NOTES.md about entries, in terms of only what the caller passes in and gets back.
 // `join` claims each of them. In this file, `exports` has no repeats.
 
-import ./exports { Export, Record, is_largest_count, look_alike }
-import ./history { Entry, Source }
+part proofs/rules
+
+import ./exports { Export, Record, count_like, have_distinct_names, is_largest_count, look_alike }
+import ./history { Disagreement, Entry, History, Source, reports_what_is_missing }
 import ./pairing { Window, may_become }
+import ./period { fully_covers }
+import ./proofs/counting { count_by_holder, count_in_step, is_wanted_at }
 
 // Rule 2. Each row of each export is a source of exactly one entry, and there are no other sources.
 pub spec fn keeps_each_row<Row: Record>(exports: [Export<Row>], entries: [Entry<Row>]) -> Bool {
@@ -61,6 +65,77 @@ pub spec fn is_like<Row: Record>(exports: [Export<Row>], source: Source, row: Ro
   source_row(exports, source) is some(listed) and look_alike(listed, row)
 }
 
+// Rule 5, by counting rows, so that it doesn't trust any entry's sources.
+pub spec fn reports_each_shortfall<Row: Record>(
+  exports: [Export<Row>],
+  joined: History<Row>,
+  window: Window,
+) -> Bool {
+  every given in exports {
+    every row: Row {
+      if fully_covers(given.period, row.date().day_number()) {
+        reports_shortfall(exports, joined, window, given, row)
+      }
+    }
+  }
+}
+
+// An export gets a report for each time that it lacks the row, compared with the export that has it
+// most often. It's let off at most one for each of its own rows that may become this row, and one
+// for each entry that this row may become.
+spec fn reports_shortfall<Row: Record>(
+  exports: [Export<Row>],
+  joined: History<Row>,
+  window: Window,
+  given: Export<Row>,
+  row: Row,
+) -> Bool {
+  accounted_for = count_like(given, row) + times_reported(joined, given.name, row)
+  excused = given.rows.count(own => may_pair(exports, own, row, window))
+    + joined.entries.count(entry => may_pair(exports, row, entry.row, window))
+
+  (every other in exports { count_like(other, row) <= accounted_for + excused })
+    and any other in exports { accounted_for <= count_like(other, row) }
+}
+
+spec fn times_reported<Row: Record>(joined: History<Row>, export_name: Str, row: Row) -> Int {
+  range_list(0, joined.entries.size).count(at => is_reported(joined, at, export_name, row))
+}
+
+spec fn is_reported<Row: Record>(
+  joined: History<Row>,
+  at: Int,
+  export_name: Str,
+  row: Row,
+) -> Bool {
+  joined.entries.get(at) is some(entry)
+    and look_alike(entry.row, row)
+    and any report in joined.disagreements {
+      report.entry_index == at and report.export_name == export_name and report.kind is :missing
+    }
+}
+
+// Whether some listed version of one row may become one of the other. Look-alikes needn't have the
+// same lasting fields.
+spec fn may_pair<Row: Record>(
+  exports: [Export<Row>],
+  provisional: Row,
+  final: Row,
+  window: Window,
+) -> Bool {
+  any a: Row {
+    any b: Row {
+      is_version_of(exports, a, provisional)
+        and is_version_of(exports, b, final)
+        and may_become(a, b, window)
+    }
+  }
+}
+
+spec fn is_version_of<Row: Record>(exports: [Export<Row>], version: Row, row: Row) -> Bool {
+  look_alike(version, row) and any given in exports { given.rows.has(version) }
+}
+
 // Rule 6. An entry shows one of its sources. Each of the others looks like that one, or like a
 // single provisional source that may become it.
 pub spec fn merges_only_matches<Row: Record>(
@@ -86,4 +161,17 @@ pub spec fn has_replaced<Row: Record>(
   may_become(replaced, entry.row, window) and every source in entry.sources {
     is_like(exports, source, entry.row) or is_like(exports, source, replaced)
   }
+}
+
+// Rules 2, 3, 4 and 6 together.
+pub spec fn are_kept<Row: Record>(
+  exports: [Export<Row>],
+  entries: [Entry<Row>],
+  window: Window,
+) -> Bool {
+  keeps_each_row(exports, entries)
+    and counts_overlap_once(exports, entries)
+    and every entry in entries {
+      keeps_twins_apart(entry) and merges_only_matches(exports, entry, window)
+    }
 }

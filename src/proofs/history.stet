@@ -14,18 +14,6 @@ spec fn are_events_of<Row: Record>(
     }
 }
 
-spec fn keep_the_rules<Row: Record>(
-  exports: [Export<Row>],
-  entries: [Entry<Row>],
-  window: Window,
-) -> Bool {
-  rules.keeps_each_row(exports, entries)
-    and rules.counts_overlap_once(exports, entries)
-    and every entry in entries {
-      rules.keeps_twins_apart(entry) and rules.merges_only_matches(exports, entry, window)
-    }
-}
-
 spec fn is_reordered(event: Event, original: Event) -> Bool {
   event.shown == original.shown
     and event.is_paired == original.is_paired
@@ -164,7 +152,7 @@ proof fn entries_keep_the_rules<Row: Record>(
   require entries.size == events.size
     and every at, entry in entries { is_entry_of(exports, events[at], entry) }
 
-  claim keep_the_rules(exports, entries, window)
+  claim rules.are_kept(exports, entries, window)
 
   prove every at, entry in entries {
     rules.has_true_sources(exports, entry)
