@@ -110,3 +110,28 @@ test "fields that aren't stable never change how many entries there are" (drawn:
 
   expect stitch.join(rewritten, window).entries.size == history.entries.size
 }
+
+// The position of the export with the most rows like this one, and among equals, of the last.
+fn fullest_export(exports: [Export<Payment>], row: Payment) -> Int {
+  counts = exports.map(given => given.rows.count(other => look_alike(other, row)))
+  counts.find_last_where(count => count == counts.max()) else panic("the row is in some export")
+}
+
+test "entries are shown from the fullest export and in its order, with their sources in order" (
+  drawn: Drawn,
+) {
+  run = joined(drawn)
+  var positions = List<(Int, Int, Int)>()
+  for entry in run.history.entries {
+    fullest = fullest_export(run.exports, entry.row)
+    shown = entry.sources.first_where(source => source.export_name == run.exports[fullest].name)
+      else panic("the fullest export lists each of its look-alikes")
+    expect entry.row == run.row(shown)
+    positions.push((entry.row.day, fullest, shown.row_index))
+
+    expect entry.sources.map(source => source.export_name)
+      == run.exports.map(given => given.name).filter(name => is_from(entry, name))
+  }
+
+  expect positions.is_sorted()
+}
