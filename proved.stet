@@ -40,10 +40,6 @@ pub proof fn adding_an_export_again_changes_nothing(
   }
 
   repeat_is_left_out(exports[..at], again, exports[at..])
-  prove exports[..at] + exports[at..] == exports
-  prove first_of_each(more) == first_of_each(exports)
-  prove every given in exports { more.has(given) }
-  prove every given in more { given == again or exports.has(given) }
 }
 
 proof fn repeat_is_left_out(
@@ -58,8 +54,6 @@ proof fn repeat_is_left_out(
   if later.last() is some(last) {
     between = later[..later.size - 1]
     repeat_is_left_out(earlier, again, between)
-    prove (earlier + [again] + later)[..earlier.size + later.size] == earlier + [again] + between
-    prove (earlier + later)[..earlier.size + later.size - 1] == earlier + between
     prove has_copy(earlier + [again] + between, last) == has_copy(earlier + between, last)
   }
 }

@@ -79,15 +79,9 @@ fn put_in_order<Row: Record>(
 
   events.sort_by(event => (event.shown.export_index, event.shown.row_index))
   events.sort_by_int(event => row_at(exports, event.shown).date().day_number())
-  prove are_events_of(exports, events, window)
 
   spec by_date = events
-  for at in 0..events.size {
-    invariant events.size == by_date.size
-      and every i, event in events { is_reordered(event, by_date[i]) }
-
-    events[at].places.sort_by_int(place => place.export_index)
-  }
+  for at in 0..events.size { events[at].places.sort_by_int(place => place.export_index) }
 
   proof order_of_places_is_ignored(exports, by_date, events, window)
 }

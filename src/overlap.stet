@@ -45,7 +45,6 @@ pub fn find_events<Row: Record>(exports: [Export<Row>]) -> List<Event> {
       events_with(events, place) == groups[..at].count(group => group.has(place))
     }
 
-    invariant every event in events { is_plain(exports, event) and not event.is_paired }
     invariant every event in events {
       any done in 0..at { groups[done].has(event.shown) }
     }
@@ -140,21 +139,9 @@ fn listings_of(places: [Place]) -> List<List<Place>> {
 
   by_export = places.group_by(place => place.export_index)
   var listings = by_export.values()
-  spec entries = by_export.entry_list()
-  prove every i, listing in listings {
-    every place: Place {
-      listing.has(place) == (places.has(place) and place.export_index == entries[i].key)
-    }
-  }
 
-  prove every i, listing in listings { export_of(listing) == entries[i].key }
   prove every listing in listings {
     has_no_repeats(listing) and every place in listing { place.export_index == export_of(listing) }
-  }
-
-  prove listings.all_distinct(listing => export_of(listing))
-  prove every place in places {
-    any listing in listings { listing.has(place) }
   }
 
   listings.sort_by_int(listing => listing.size)
@@ -167,20 +154,12 @@ fn all_places<Row: Record>(exports: [Export<Row>]) -> List<Place> {
 
   var places = List<Place>()
   for export_index, given in exports {
-    invariant every place: Place {
-      places.has(place) == (is_place(exports, place) and place.export_index < export_index)
-    }
-
-    invariant has_no_repeats(places)
-
     for row_index in 0..given.rows.size {
       invariant every place: Place {
         is_done = place.export_index < export_index
           or (place.export_index == export_index and place.row_index < row_index)
         places.has(place) == (is_place(exports, place) and is_done)
       }
-
-      invariant has_no_repeats(places)
 
       places.push(Place { export_index, row_index })
     }
@@ -202,8 +181,6 @@ fn line_up<Row: Record>(exports: [Export<Row>], edit listings: List<List<Place>>
   if listings.all(listing => listing.size == 1) { return }
   var outdated = Map<Row, List<Int>>()
   for at in 1..listings.size {
-    invariant are_reordered(listings, old listings)
-
     var latest = Map<Row, List<Int>>()
     for nth, place in reverse listings[at - 1] {
       latest.get_or_insert(row_at(exports, place), []).push(nth)
@@ -256,8 +233,6 @@ fn place_equals<Row: Record>(
       slots.count_of(some(one)) + others.count_of(one)
         == (old slots).count_of(some(one)) + places[..done].count_of(one)
     }
-
-    invariant slots.count_of(none) - others.size == (old slots).count_of(none) - done
 
     if edit wanted_at.get(row_at(exports, place)) is some(positions)
         and pop_free(edit positions, slots) is some(at) {
@@ -325,16 +300,6 @@ fn merge_listings(listings: [List<Place>]) -> List<Event> {
     shown: longest[nth],
     places: nth_rows(listings, nth),
   })
-
-  prove every nth, event in events {
-    every place: Place {
-      event.places.has(place) == listings.any(listing => listing.get(nth) == place)
-    }
-  }
-
-  prove every listing in listings {
-    every nth, place in listing { nth < events.size and events[nth].places.has(place) }
-  }
 
   prove every place: Place { events_with(events, place) <= 1 } by {
     at_most_one(events, event => event.places.has(place))

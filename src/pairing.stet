@@ -55,7 +55,6 @@ fn replace_by<Row: Record, Fields: Key + Copy + Owned>(
 
   pairs = find_pairs(exports, events, window, fields_to_match)
   for at, pair in pairs {
-    invariant events.size == old events.size
     invariant every later in at..pairs.size {
       events[pairs[later].provisional] == (old events)[pairs[later].provisional]
         and events[pairs[later].final] == (old events)[pairs[later].final]
@@ -234,21 +233,12 @@ fn pair_batches(provisionals: [Batch], finals: [Batch], window: Window) -> List<
   for at, link in links {
     invariant share_no_event(pairs)
     invariant every pair in pairs { is_from_a_link(provisionals, finals, pair, window) }
-    invariant provisionals_used.size == provisionals.size and finals_used.size == finals.size
     invariant every pair in pairs {
       is_used(provisionals, provisionals_used, pair.provisional)
         and is_used(finals, finals_used, pair.final)
     }
 
     for _ in 0..counts[at] {
-      invariant share_no_event(pairs)
-      invariant every pair in pairs { is_from_a_link(provisionals, finals, pair, window) }
-      invariant provisionals_used.size == provisionals.size and finals_used.size == finals.size
-      invariant every pair in pairs {
-        is_used(provisionals, provisionals_used, pair.provisional)
-          and is_used(finals, finals_used, pair.final)
-      }
-
       pairs.push(Pair {
         provisional: provisionals[link.provisional].event_indexes[provisionals_used[link.provisional]],
         final: finals[link.final].event_indexes[finals_used[link.final]],
@@ -276,10 +266,7 @@ fn possible_links(provisionals: [Batch], finals: [Batch], window: Window) -> Lis
     latest = batch.day + window.days_after
     start = finals.partition_point(other => other.day < earliest)
     end = finals.partition_point(other => other.day <= latest)
-    prove every final in start..end { earliest <= finals[final].day <= latest }
     for final in start..end {
-      invariant every link in links { is_link(provisionals, finals, link, window) }
-
       if not are_separate(batch, finals[final]) { links.push(Pair { provisional, final }) }
     }
   }

@@ -32,12 +32,6 @@ pub proof fn count_by_holder<Holder: Exact, Value: Exact>(
         holder => is_wanted_at(earlier, index_of(holder), is_wanted),
         holder => index_of(holder) == earlier.size,
       )
-    } else {
-      count_same(
-        holders,
-        holder => is_wanted_at(values, index_of(holder), is_wanted),
-        holder => is_wanted_at(earlier, index_of(holder), is_wanted),
-      )
     }
   }
 }

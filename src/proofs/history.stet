@@ -40,24 +40,10 @@ proof fn order_of_places_is_ignored<Row: Record>(
 
   prove every place: Place {
     overlap.events_with(events, place) == overlap.events_with(originals, place)
-  } by {
-    count_in_step(
-      events,
-      originals,
-      event => event.places.has(place),
-      event => event.places.has(place),
-    )
   }
 
   prove every row: Row {
     overlap.events_like(exports, events, row) == overlap.events_like(exports, originals, row)
-  } by {
-    count_in_step(
-      events,
-      originals,
-      event => overlap.lists(exports, event, row),
-      event => overlap.lists(exports, event, row),
-    )
   }
 }
 
@@ -76,15 +62,6 @@ proof fn reordered_event_is_the_same<Row: Record>(
   require is_one_thing(exports, original, window) and is_reordered(event, original)
 
   claim is_one_thing(exports, event, window) and has_same_rows(exports, event, original)
-
-  permutation_distinct(event.places, original.places, place => place.export_index)
-  permutation_has_same_items(event.places, original.places)
-  prove every place: Place { event.places.has(place) == original.places.has(place) }
-  prove every place in original.places {
-    if pairing.replaces(exports, original, place, window) {
-      pairing.replaces(exports, event, place, window)
-    }
-  }
 }
 
 spec fn is_entry_of<Row: Record>(exports: [Export<Row>], event: Event, entry: Entry<Row>) -> Bool {
@@ -169,7 +146,6 @@ proof fn entries_keep_the_rules<Row: Record>(
     }
   } by {
     place = Place { export_index, row_index }
-    prove overlap.events_with(events, place) == 1
     count_in_step(
       events,
       entries,
@@ -179,28 +155,9 @@ proof fn entries_keep_the_rules<Row: Record>(
   }
 
   prove every row: Row {
-    overlap.events_like(exports, events, row)
-      == entries.count(entry => rules.has_source_like(exports, entry, row))
-  } by {
-    count_in_step(
-      events,
-      entries,
-      event => overlap.lists(exports, event, row),
-      entry => rules.has_source_like(exports, entry, row),
-    )
-  }
-
-  prove every row: Row {
     if not row.is_provisional() {
       overlap.events_like(exports, events, row)
         == entries.count(entry => look_alike(entry.row, row))
     }
-  } by {
-    count_in_step(
-      events,
-      entries,
-      event => overlap.lists(exports, event, row),
-      entry => look_alike(entry.row, row),
-    )
   }
 }

@@ -52,16 +52,6 @@ proof fn reordering_keeps_listings(
 
   claim are_listings_of(listings, places)
 
-  prove every at, listing in listings {
-    listing.size == originals[at].size
-      and has_no_repeats(listing)
-      and every place: Place { listing.has(place) == originals[at].has(place) }
-  } by {
-    permutation_size(listing, originals[at])
-    permutation_distinct(listing, originals[at], place => place)
-    permutation_has_same_items(listing, originals[at])
-  }
-
   prove every at, listing in listings { export_of(listing) == export_of(originals[at]) }
 }
 

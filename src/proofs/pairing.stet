@@ -174,16 +174,6 @@ proof fn a_pair_is_one_thing<Row: Record>(
     Int(lists(exports, both, row))
       == Int(lists(exports, provisional, row)) + Int(lists(exports, final, row))
   }
-
-  prove every place: Place {
-    both.places.has(place) == (provisional.places.has(place) or final.places.has(place))
-  }
-
-  prove every place in both.places {
-    are_alike(exports, place, provisional.shown) or are_alike(exports, place, final.shown)
-  }
-
-  prove replaces(exports, both, provisional.shown, window) and both.places.has(provisional.shown)
 }
 
 proof fn empty_events_have_no_rows<Row: Record>(

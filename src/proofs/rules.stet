@@ -92,17 +92,6 @@ proof fn each_row_has_one_entry<Row: Record>(
 
   claim entries.count(entry => is_listed_as(entry, given, is_wanted)) == given.rows.count(is_wanted)
 
-  prove every at in 0..given.rows.size {
-    entries.count(entry => row_index_in(entry, given.name) == at) == 1
-  } by {
-    prove entries.count(entry => has_source(entry, given.name, at)) == 1
-    count_same(
-      entries,
-      entry => row_index_in(entry, given.name) == at,
-      entry => has_source(entry, given.name, at),
-    )
-  }
-
   count_by_holder(entries, given.rows, entry => row_index_in(entry, given.name), is_wanted)
 }
 
@@ -145,20 +134,8 @@ proof fn entry_is_explained<Row: Record>(
     source_row(exports, source) is some(listed) and is_version_of(exports, listed, listed)
   }
 
-  prove is_version_of(exports, entry.row, entry.row)
   prove if look_alike(entry.row, row) {
     has_source_like(exports, entry, row) and is_version_of(exports, entry.row, row)
-  }
-
-  prove every source in entry.sources {
-    if source_row(exports, source) is some(replaced)
-        and has_replaced(exports, entry, replaced, window) {
-      every other: Row {
-        if look_alike(replaced, other) {
-          is_version_of(exports, replaced, other) and may_pair(exports, other, entry.row, window)
-        }
-      }
-    }
   }
 
   prove if has_source_like(exports, entry, row) {
@@ -195,7 +172,6 @@ proof fn shortfall_is_reported<Row: Record>(
   explanations_add_up(exports, entries, window, given, row)
   each_row_has_one_entry(exports, entries, given, own => look_alike(own, row))
   each_row_has_one_entry(exports, entries, given, own => may_pair(exports, own, row, window))
-  prove is_largest_count(exports, row, entries.count(entry => has_source_like(exports, entry, row)))
 }
 
 proof fn explanations_add_up<Row: Record>(
@@ -219,7 +195,6 @@ proof fn explanations_add_up<Row: Record>(
     <= accounted_for + excused
 
   if entries.last() is some(last) {
-    prove is_explained(exports, last, window, given, row)
     explanations_add_up(exports, entries[..entries.size - 1], window, given, row)
   }
 }
