@@ -1,7 +1,8 @@
 // This file is only here for its proofs. Generic code is proved for the types that it's given, and
-// this gives it one.
+// this gives it a sample type and the rows that `columns` reads.
 
 import time { Date }
+import ./columns
 import ./src/exports { first_of_each, has_copy, has_name_clash }
 import ./stitch { Export, History, NameClash, Window }
 
@@ -15,6 +16,11 @@ pub Payment is stitch.Record {
 }
 
 pub fn join_payments(exports: [Export<Payment>], window: Window) -> History<Payment>
+    fails NameClash {
+  stitch.join(exports, window)
+}
+
+pub fn join_csv_rows(exports: [Export<columns.Row>], window: Window) -> History<columns.Row>
     fails NameClash {
   stitch.join(exports, window)
 }
