@@ -90,13 +90,27 @@ test "rows are read by the names of their columns" {
 Cells are compared as text, so 3.5 and 3.50 differ. For dates in another format, set the layout's `read_date` to a function of your own.
 
 ## What's proved
+These are proved of what `join` returns, for any exports and any window. An export that repeats an earlier one isn't counted. Rows *look alike* if they have the same date and stable fields, and are both final or both provisional.
+
 - Adding an export again, anywhere after its first copy, gives the same result.
-- `join` fails only if two different exports share a name.
+- `join` fails exactly when two different exports share a name.
+- Each row of each export is a source of exactly one entry, and each source is a real row. No entry has two rows of one export.
+- The overlap is counted once. A final row appears as often as in the export that has it most often. So does a provisional row, if you include the entries that replaced it.
+- An entry shows one of its sources, and the others look like that one, apart from at most one provisional row that it replaced, which several exports may list. The entry is then final, is within the window, and has that row's stable or lasting fields.
+- An entry is reported as missing from exactly the exports that fully cover its date and aren't among its sources.
+- No merge can hide a missing row. If an export fully covers a row's date, it gets one report for each copy that it has fewer than the export with the most. It's let off at most one for each of its provisional rows that could become that row, or for each entry that the row could become.
 - The gaps hold exactly the days that no export fully covers, between the earliest start and the latest end, and each is rightly marked as partly covered or not.
-- An entry is reported as missing from exactly the exports that fully cover its date and aren't among its sources, leaving out repeated exports. Finding its sources is only tested.
 
-The proofs are for calls that don't panic, and are checked for a sample type of row (proved.stet).
+**Where the proofs stop.** They show that each pair is allowed, but not that any pair is made, or that it's the best one. They're for calls that don't panic. They're checked for a sample type of row, and all but the first also for the rows that `columns` reads (proved.stet). They trust your periods and what your `Record` says about each row.
 
-**Checked on every call:** each row of each export goes into exactly one entry, and two rows of one export never go into the same one. A bug there would panic.
+**Also checked on every call,** whatever the type of row: once rows are merged and paired, each is in exactly one group, and no group has two rows of one export. A bug there would panic. Making the entries from those groups is proved, and isn't checked again.
 
-**Only tested:** which rows are merged or paired, the order of the results, `:outside_period`, `possible_repeats` and `columns`. The tests use examples, generated exports that contradict each other, and downloads from a simulated bank whose true history is known. test/large.stet joins a million rows, which takes under a second.
+**Only tested:**
+
+| What | How |
+|-|-|
+| There are as many pairs as there can be, with the closest dates, and exact matches first. An earlier final row from an export that had already ended isn't used. | Against a search of every possible pairing, with generated exports and windows. Also against a simulated bank whose true history is known. |
+| `possible_repeats` | Against its rule on generated exports, and against what really happened when days are cut at either end or both. |
+| Which look-alike is merged with which, which version is shown, the order of the results, that nothing is reported twice, and `:outside_period` | On examples and generated exports. |
+| Reading CSV with `columns` | Generated files, with their columns shuffled and padded, have to give the same entries as the rows that they were written from. |
+| Speed | test/large.stet joins a million rows, which takes about a second or less. |
