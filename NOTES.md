@@ -14,6 +14,7 @@
 5. A row that's missing from an export that fully covers its date is reported, unless it was provisional and has been replaced. An export is never said to lack a row on a day that it covers only partly.
 6. A provisional row is replaced only by a matching final row that's close enough in time, and a final row replaces at most one.
 7. Every day from the first export's start to the last one's end is either fully covered or reported as a gap, and never both.
+8. A program that imports the package has nothing to prove about its rows. So write `claim if`, and never `proved require`, in code that `join` reaches.
 
 ## Other rules that a user would notice
 - If a row's other fields differ between exports, it's shown as it is in the export that has the most rows with its date and stable fields. Among equals, that's the one given last.

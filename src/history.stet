@@ -48,15 +48,19 @@ pub fn history_of<Row: Record>(
   // Nobody would notice a lost row, so a bug that loses one has to panic. This stays beside the
   // proofs, which only cover the types of row that they're run for.
   require accounts_for_every_row(exports, events)
-  proved require have_distinct_names(exports) and are_events_of(exports, events, window)
 
-  claim rules.are_kept(exports, result.entries, window)
+  spec is_sound = have_distinct_names(exports) and are_events_of(exports, old events, window)
+
+  claim if is_sound { rules.are_kept(exports, result.entries, window) }
   claim reports_what_is_missing(result, exports)
   claim are_gaps_of(result.gaps, exports.map(given => given.period))
 
   put_in_order(exports, edit events, window)
   entries = entries_of(exports, events)
-  proof entries_keep_the_rules(exports, events, entries, window)
+  prove if is_sound { rules.are_kept(exports, entries, window) } by {
+    entries_keep_the_rules(exports, events, entries, window)
+  }
+
   gaps = find_gaps(exports.map(given => given.period))
   disagreements = find_missing(exports, entries) + find_outside_period(exports, events)
 
@@ -73,9 +77,7 @@ fn put_in_order<Row: Record>(
   edit events: List<Event>,
   window: ProofOnly<Window>,
 ) {
-  proved require are_events_of(exports, events, window)
-
-  claim are_events_of(exports, events, window)
+  claim if are_events_of(exports, old events, window) { are_events_of(exports, events, window) }
 
   events.sort_by(event => (event.shown.export_index, event.shown.row_index))
   events.sort_by_int(event => row_at(exports, event.shown).date().day_number())
@@ -83,7 +85,9 @@ fn put_in_order<Row: Record>(
   spec by_date = events
   for at in 0..events.size { events[at].places.sort_by_int(place => place.export_index) }
 
-  proof order_of_places_is_ignored(exports, by_date, events, window)
+  prove if are_events_of(exports, by_date, window) { are_events_of(exports, events, window) } by {
+    order_of_places_is_ignored(exports, by_date, events, window)
+  }
 }
 
 fn entries_of<Row: Record>(exports: [Export<Row>], events: [Event]) -> List<Entry<Row>> {

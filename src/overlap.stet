@@ -110,38 +110,44 @@ fn look_alikes<Row: Record>(exports: [Export<Row>]) -> List<List<Place>> {
 }
 
 fn merge_group<Row: Record>(exports: [Export<Row>], places: [Place]) -> List<Event> {
-  proved require has_no_repeats(places)
-  proved require every a in places {
+  spec is_group = has_no_repeats(places) and every a in places {
     every b in places { are_alike(exports, a, b) }
   }
 
-  claim every place: Place { events_with(result, place) == Int(places.has(place)) }
-  claim every event in result {
-    is_plain(exports, event) and not event.is_paired and places.has(event.shown)
+  claim if is_group {
+    every place: Place { events_with(result, place) == Int(places.has(place)) }
   }
 
-  claim every a in result {
-    every b in result { a.shown.export_index == b.shown.export_index }
+  claim if is_group {
+    every event in result {
+      is_plain(exports, event) and not event.is_paired and places.has(event.shown)
+    }
   }
+
+  claim if is_group { are_shown_from_one_export(result) }
 
   var listings = listings_of(places)
   spec unaligned = listings
   line_up(exports, edit listings)
-  proof reordering_keeps_listings(unaligned, listings, places)
+  prove if is_group { are_listings_of(listings, places) } by {
+    reordering_keeps_listings(unaligned, listings, places)
+  }
+
   merge_listings(listings)
 }
 
 // Splits look-alikes by their exports, with the shortest listing first.
 fn listings_of(places: [Place]) -> List<List<Place>> {
-  proved require has_no_repeats(places)
-
-  claim are_listings_of(result, places)
+  claim if has_no_repeats(places) { are_listings_of(result, places) }
 
   by_export = places.group_by(place => place.export_index)
   var listings = by_export.values()
 
-  prove every listing in listings {
-    has_no_repeats(listing) and every place in listing { place.export_index == export_of(listing) }
+  prove if has_no_repeats(places) {
+    every listing in listings {
+      has_no_repeats(listing)
+        and every place in listing { place.export_index == export_of(listing) }
+    }
   }
 
   listings.sort_by_int(listing => listing.size)
@@ -256,10 +262,10 @@ fn pop_free(edit positions: List<Int>, slots: [Place?]) -> Int? {
 }
 
 fn filled_in(slots: [Place?], others: [Place]) -> List<Place> {
-  proved require slots.count_of(none) == others.size
-
-  claim every place: Place {
-    result.count_of(place) == slots.count_of(some(place)) + others.count_of(place)
+  claim if slots.count_of(none) == others.size {
+    every place: Place {
+      result.count_of(place) == slots.count_of(some(place)) + others.count_of(place)
+    }
   }
 
   var places = List<Place>(), used = 0
@@ -280,20 +286,21 @@ fn filled_in(slots: [Place?], others: [Place]) -> List<Place> {
 // all the listings are one event. Every event is shown from the last listing, since mixing two
 // exports' rows could show two versions of one event and none of another.
 fn merge_listings(listings: [List<Place>]) -> List<Event> {
-  proved require are_listings(listings)
-
-  claim every place: Place {
-    events_with(result, place) == Int(listings.any(listing => listing.has(place)))
+  claim if are_listings(listings) {
+    every place: Place {
+      events_with(result, place) == Int(listings.any(listing => listing.has(place)))
+    }
   }
 
-  claim every event in result { is_well_formed(event) and not event.is_paired }
+  claim if are_listings(listings) {
+    every event in result { is_well_formed(event) and not event.is_paired }
+  }
+
   claim every event in result {
     every place in event.places { listings.any(listing => listing.has(place)) }
   }
 
-  claim every a in result {
-    every b in result { a.shown.export_index == b.shown.export_index }
-  }
+  claim if are_listings(listings) { are_shown_from_one_export(result) }
 
   longest = listings.last() else return []
   events = List.filled_by(longest.size, nth => Event {
@@ -301,7 +308,9 @@ fn merge_listings(listings: [List<Place>]) -> List<Event> {
     places: nth_rows(listings, nth),
   })
 
-  prove every place: Place { events_with(events, place) <= 1 } by {
+  prove every place: Place {
+    if are_listings(listings) { events_with(events, place) <= 1 }
+  } by {
     at_most_one(events, event => event.places.has(place))
   }
 

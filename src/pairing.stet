@@ -32,10 +32,9 @@ pub fn replace_provisional<Row: Record>(
   edit events: List<Event>,
   window: Window,
 ) {
-  proved require every event in events { is_one_thing(exports, event, window) }
-
-  claim every event in events { is_one_thing(exports, event, window) }
-  claim have_same_rows(exports, events, old events)
+  claim if are_single_things(exports, old events, window) {
+    are_single_things(exports, events, window) and have_same_rows(exports, events, old events)
+  }
 
   replace_by(exports, edit events, window, row => some(row.stable_fields()))
   replace_by(exports, edit events, window, row => row.lasting_fields())
@@ -47,34 +46,38 @@ fn replace_by<Row: Record, Fields: Key + Copy + Owned>(
   window: Window,
   fields_to_match: fn(Row) -> Fields?,
 ) {
-  proved require every event in events { is_one_thing(exports, event, window) }
-  proved require only_matches(fields_to_match)
+  spec is_sound = are_single_things(exports, old events, window) and only_matches(fields_to_match)
 
-  claim every event in events { is_one_thing(exports, event, window) }
-  claim have_same_rows(exports, events, old events)
+  claim if is_sound { are_single_things(exports, events, window) }
+  claim if is_sound { have_same_rows(exports, events, old events) }
 
   pairs = find_pairs(exports, events, window, fields_to_match)
   for at, pair in pairs {
-    invariant every later in at..pairs.size {
-      events[pairs[later].provisional] == (old events)[pairs[later].provisional]
-        and events[pairs[later].final] == (old events)[pairs[later].final]
+    invariant if is_sound {
+      every later in at..pairs.size {
+        events[pairs[later].provisional] == (old events)[pairs[later].provisional]
+          and events[pairs[later].final] == (old events)[pairs[later].final]
+      }
     }
 
-    invariant every event in events {
-      event.places.size == 0 or is_one_thing(exports, event, window)
+    invariant if is_sound {
+      every event in events {
+        event.places.size == 0 or is_one_thing(exports, event, window)
+      }
     }
 
-    invariant every place: Place { events_with(events, place) == events_with(old events, place) }
-    invariant every row: Row {
-      events_like(exports, events, row) == events_like(exports, old events, row)
-    }
+    invariant if is_sound { have_same_rows(exports, events, old events) }
 
     spec provisional = events[pair.provisional]
     spec final = events[pair.final]
     places = replace(edit events[pair.provisional].places, [])
     events[pair.final].places.append(places)
     events[pair.final].is_paired = true
-    proof a_pair_is_one_thing(exports, provisional, final, events[pair.final], window)
+    prove if is_sound {
+      is_union(exports, provisional, final, events[pair.final], window)
+    } by {
+      a_pair_is_one_thing(exports, provisional, final, events[pair.final], window)
+    }
   }
 
   spec emptied = events
@@ -88,9 +91,12 @@ fn find_pairs<Row: Record, Fields: Key + Copy + Owned>(
   window: Window,
   fields_to_match: fn(Row) -> Fields?,
 ) -> List<Pair> {
-  proved require only_matches(fields_to_match)
+  spec is_sound = only_matches(fields_to_match)
 
-  claim every pair in result { is_pair(exports, events, pair, window) }
+  claim every pair in result {
+    if is_sound { is_pair(exports, events, pair, window) }
+  }
+
   claim share_no_event(result)
 
   var provisionals = Map<Fields, List<Int>>(), finals = Map<Fields, List<Int>>()
@@ -116,7 +122,10 @@ fn find_pairs<Row: Record, Fields: Key + Copy + Owned>(
 
   var pairs = List<Pair>()
   for fields, waiting in provisionals {
-    invariant every pair in pairs { is_pair(exports, events, pair, window) }
+    invariant every pair in pairs {
+      if is_sound { is_pair(exports, events, pair, window) }
+    }
+
     invariant share_no_event(pairs)
     invariant every pair in pairs {
       fields_at(exports, events, pair.provisional, fields_to_match) is some(done)
@@ -131,7 +140,10 @@ fn find_pairs<Row: Record, Fields: Key + Copy + Owned>(
         and is_candidate(exports, events, pair.final, false, fields_to_match, fields)
     }
 
-    prove every pair in found { is_pair(exports, events, pair, window) }
+    prove every pair in found {
+      if is_sound { is_pair(exports, events, pair, window) }
+    }
+
     pairs.append(found)
   }
 
@@ -145,9 +157,10 @@ fn pair_events<Row: Record>(
   candidates: [Int],
   window: Window,
 ) -> List<Pair> {
-  proved require waiting.all_distinct(index => index) and candidates.all_distinct(index => index)
+  claim if waiting.all_distinct(index => index) and candidates.all_distinct(index => index) {
+    share_no_event(result)
+  }
 
-  claim share_no_event(result)
   claim every pair in result {
     waiting.has(pair.provisional)
       and candidates.has(pair.final)
@@ -159,9 +172,10 @@ fn pair_events<Row: Record>(
 
 // Returns the batches of the chosen events, in order of day.
 fn batches<Row: Record>(exports: [Export<Row>], events: [Event], chosen: [Int]) -> List<Batch> {
-  proved require chosen.all_distinct(index => index)
+  spec are_distinct = chosen.all_distinct(index => index)
 
-  claim are_disjoint(result) and are_in_order(result)
+  claim if are_distinct { are_disjoint(result) }
+  claim are_in_order(result)
   claim every batch in result {
     every at in batch.event_indexes {
       chosen.has(at) and belongs(exports, events, at, batch.day, batch.export_indexes)
@@ -170,7 +184,10 @@ fn batches<Row: Record>(exports: [Export<Row>], events: [Event], chosen: [Int]) 
 
   var groups = Map<(Int, List<Size>), List<Int>>()
   for done, at in chosen {
-    invariant every _, group in groups { group.all_distinct(index => index) }
+    invariant every _, group in groups {
+      if are_distinct { group.all_distinct(index => index) }
+    }
+
     invariant every key, group in groups {
       every index in group {
         chosen[..done].has(index) and belongs(exports, events, index, key.0, key.1)
@@ -179,14 +196,16 @@ fn batches<Row: Record>(exports: [Export<Row>], events: [Event], chosen: [Int]) 
 
     invariant every key, group in groups {
       every other_key, other in groups {
-        key == other_key or every index in group { not other.has(index) }
+        if are_distinct and key != other_key {
+          every index in group { not other.has(index) }
+        }
       }
     }
 
     day = row_at(exports, events[at].shown).date().day_number()
     export_indexes = events[at].places.map(place => place.export_index).sorted()
     prove belongs(exports, events, at, day, export_indexes)
-    prove not chosen[..done].has(at)
+    prove if are_distinct { not chosen[..done].has(at) }
     groups.get_or_insert((day, export_indexes), []).push(at)
   }
 
@@ -211,7 +230,7 @@ fn batches<Row: Record>(exports: [Export<Row>], events: [Event], chosen: [Int]) 
     })
   }
 
-  prove are_disjoint(found)
+  prove if are_distinct { are_disjoint(found) }
   found.sort_by_int(batch => batch.day)
   found
 }
@@ -219,10 +238,12 @@ fn batches<Row: Record>(exports: [Export<Row>], events: [Event], chosen: [Int]) 
 // Returns as many pairs of events as there can be, and of those, the closest in time. Giving each
 // provisional row the nearest final one wouldn't do, as that may be another's only choice.
 fn pair_batches(provisionals: [Batch], finals: [Batch], window: Window) -> List<Pair> {
-  proved require are_disjoint(provisionals) and are_disjoint(finals) and are_in_order(finals)
+  spec is_sound = are_disjoint(provisionals) and are_disjoint(finals) and are_in_order(finals)
 
-  claim share_no_event(result)
-  claim every pair in result { is_from_a_link(provisionals, finals, pair, window) }
+  claim if is_sound { share_no_event(result) }
+  claim if are_in_order(finals) {
+    every pair in result { is_from_a_link(provisionals, finals, pair, window) }
+  }
 
   links = possible_links(provisionals, finals, window)
   counts = pairs_per_link(provisionals, finals, links)
@@ -231,11 +252,16 @@ fn pair_batches(provisionals: [Batch], finals: [Batch], window: Window) -> List<
   var provisionals_used = List.filled(provisionals.size, 0)
   var finals_used = List.filled(finals.size, 0)
   for at, link in links {
-    invariant share_no_event(pairs)
-    invariant every pair in pairs { is_from_a_link(provisionals, finals, pair, window) }
-    invariant every pair in pairs {
-      is_used(provisionals, provisionals_used, pair.provisional)
-        and is_used(finals, finals_used, pair.final)
+    invariant if is_sound { share_no_event(pairs) }
+    invariant if are_in_order(finals) {
+      every pair in pairs { is_from_a_link(provisionals, finals, pair, window) }
+    }
+
+    invariant if is_sound {
+      every pair in pairs {
+        is_used(provisionals, provisionals_used, pair.provisional)
+          and is_used(finals, finals_used, pair.final)
+      }
     }
 
     for _ in 0..counts[at] {
@@ -254,13 +280,15 @@ fn pair_batches(provisionals: [Batch], finals: [Batch], window: Window) -> List<
 
 // Returns the pairs of batches whose events may be paired.
 fn possible_links(provisionals: [Batch], finals: [Batch], window: Window) -> List<Pair> {
-  proved require are_in_order(finals)
-
-  claim every link in result { is_link(provisionals, finals, link, window) }
+  claim if are_in_order(finals) {
+    every link in result { is_link(provisionals, finals, link, window) }
+  }
 
   var links = List<Pair>()
   for provisional, batch in provisionals {
-    invariant every link in links { is_link(provisionals, finals, link, window) }
+    invariant if are_in_order(finals) {
+      every link in links { is_link(provisionals, finals, link, window) }
+    }
 
     earliest = batch.day - window.days_before
     latest = batch.day + window.days_after

@@ -12,6 +12,12 @@ pub spec fn are_shown_together<Row: Record>(exports: [Export<Row>], events: [Eve
   }
 }
 
+spec fn are_shown_from_one_export(events: [Event]) -> Bool {
+  every a in events {
+    every b in events { a.shown.export_index == b.shown.export_index }
+  }
+}
+
 spec fn identity_at<Row: Record>(exports: [Export<Row>], place: Place) -> (Int, Bool, Row.Stable) {
   require is_place(exports, place)
 

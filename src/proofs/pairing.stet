@@ -152,6 +152,33 @@ spec fn have_same_rows<Row: Record>(exports: [Export<Row>], a: [Event], b: [Even
     and every row: Row { events_like(exports, a, row) == events_like(exports, b, row) }
 }
 
+spec fn are_single_things<Row: Record>(
+  exports: [Export<Row>],
+  events: [Event],
+  window: Window,
+) -> Bool {
+  every event in events { is_one_thing(exports, event, window) }
+}
+
+// Whether `both` is one thing, and has just the rows of the other two events.
+spec fn is_union<Row: Record>(
+  exports: [Export<Row>],
+  provisional: Event,
+  final: Event,
+  both: Event,
+  window: Window,
+) -> Bool {
+  is_one_thing(exports, both, window)
+    and (every place: Place {
+      Int(both.places.has(place))
+        == Int(provisional.places.has(place)) + Int(final.places.has(place))
+    })
+    and every row: Row {
+      Int(lists(exports, both, row))
+        == Int(lists(exports, provisional, row)) + Int(lists(exports, final, row))
+    }
+}
+
 proof fn a_pair_is_one_thing<Row: Record>(
   exports: [Export<Row>],
   provisional: Event,
@@ -165,15 +192,7 @@ proof fn a_pair_is_one_thing<Row: Record>(
     and both.shown == final.shown
     and both.places == final.places + provisional.places
 
-  claim is_one_thing(exports, both, window)
-  claim every place: Place {
-    Int(both.places.has(place)) == Int(provisional.places.has(place)) + Int(final.places.has(place))
-  }
-
-  claim every row: Row {
-    Int(lists(exports, both, row))
-      == Int(lists(exports, provisional, row)) + Int(lists(exports, final, row))
-  }
+  claim is_union(exports, provisional, final, both, window)
 }
 
 proof fn empty_events_have_no_rows<Row: Record>(
