@@ -117,6 +117,25 @@ test "yesterday's row isn't taken for today's, if it's in an export that ended y
   expect sources_of(history) == ["a0", "b0"]
 }
 
+test "a row that's still provisional isn't replaced by one that was final in an older download" {
+  history = stitch.join(
+    [
+      download("a", days(1, 8, ends_partway: true), [paid(7, "cafe")]),
+      download("b", days(8, each(8, 12), ends_partway: true), [pending(8, "cafe")]),
+    ],
+    Window { days_before: 1 },
+  )
+  expect rows_of(history) == [paid(7, "cafe"), pending(8, "cafe")]
+}
+
+test "a final row that vanishes is reported, even if a later download has a provisional one" {
+  history = stitch.join([
+    download("a", days(9, 10, ends_partway: true), [paid(9, "cafe")]),
+    download("b", days(1, 12, ends_partway: true), [pending(8, "cafe")]),
+  ])
+  expect sources_of(history) == ["b0", "a0"] and history.disagreements == [missing(1, "b")]
+}
+
 data Invoice { day: Int, is_open: Bool }
 
 Invoice is stitch.Record {
