@@ -2,7 +2,7 @@
 // Unlike rules.tests, this knows nothing about how exports are joined.
 
 import random
-import stitch { Export }
+import stitch { Export, Window }
 import ./samples { Payment, days, download, paid, pending, rows_of }
 
 // Times are hours, such that hour / 24 is the day of the month.
@@ -51,5 +51,24 @@ test "after each download, the history has each purchase once, as the bank now s
     history = stitch.join(exports)
     expect counts(rows_of(history)) == counts(statement(purchases, 1, now).rows)
     expect history.disagreements == [] and history.possible_repeats == []
+  }
+}
+
+test "however little the downloads overlap, each row of the latest is shown as it's listed there" (
+  seed: u64,
+  is_redated: Bool,
+) {
+  var rng = random.new(seed)
+  purchases = List.filled_by(rng.below(60), _ => purchase(edit rng, is_redated))
+  window = Window { days_before: u16(rng.below(4)), days_after: u16(rng.below(10)) }
+
+  var exports = List<Export<Payment>>(), now = 24
+  while now < 26 * 24 {
+    now += 1 + rng.below(3 * 24)
+    latest = statement(purchases, max(1, now / 24 - rng.below(5)), now)
+    exports.push(latest)
+
+    shown = counts(rows_of(stitch.join(exports, window)))
+    for row, count in counts(latest.rows) { expect (shown.get(row) else 0) >= count }
   }
 }
