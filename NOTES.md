@@ -23,6 +23,7 @@
 - Once a provisional row is replaced, its entry has the final row's date, and can only be missing from an export that fully covers that date.
 - A provisional row that's a possible repeat stays one after it's replaced, even if an export fully covers its final date.
 - A final row with an earlier date doesn't replace a provisional row if it's in an export that ended before the provisional row's date.
+- A final row doesn't replace a provisional row that a later download still lists. This goes by the first export that has the final row and `ends_partway`. Another is later if it's given after that one, and its period doesn't end sooner.
 - If a row's lasting fields differ between exports, it's paired by those of the version that would be shown.
 - A provisional row whose date or stable fields change while it's still provisional counts as two rows.
 - A day whose beginning is in one export and whose end is in another is still a partly covered gap, since the two may not meet.

@@ -167,7 +167,8 @@ fn pair_events<Row: Record>(
       and are_near_and_apart(exports, events, pair, window)
   }
 
-  pair_batches(batches(exports, events, waiting), batches(exports, events, candidates), window)
+  provisionals = batches(exports, events, waiting)
+  pair_batches(exports, provisionals, batches(exports, events, candidates), window)
 }
 
 // Returns the batches of the chosen events, in order of day.
@@ -237,7 +238,12 @@ fn batches<Row: Record>(exports: [Export<Row>], events: [Event], chosen: [Int]) 
 
 // Returns as many pairs of events as there can be, and of those, the closest in time. Giving each
 // provisional row the nearest final one wouldn't do, as that may be another's only choice.
-fn pair_batches(provisionals: [Batch], finals: [Batch], window: Window) -> List<Pair> {
+fn pair_batches<Row: Record>(
+  exports: [Export<Row>],
+  provisionals: [Batch],
+  finals: [Batch],
+  window: Window,
+) -> List<Pair> {
   spec is_sound = are_disjoint(provisionals) and are_disjoint(finals) and are_in_order(finals)
 
   claim if is_sound { share_no_event(result) }
@@ -245,7 +251,7 @@ fn pair_batches(provisionals: [Batch], finals: [Batch], window: Window) -> List<
     every pair in result { is_from_a_link(provisionals, finals, pair, window) }
   }
 
-  links = possible_links(provisionals, finals, window)
+  links = possible_links(exports, provisionals, finals, window)
   counts = pairs_per_link(provisionals, finals, links)
 
   var pairs = List<Pair>()
@@ -279,7 +285,12 @@ fn pair_batches(provisionals: [Batch], finals: [Batch], window: Window) -> List<
 }
 
 // Returns the pairs of batches whose events may be paired.
-fn possible_links(provisionals: [Batch], finals: [Batch], window: Window) -> List<Pair> {
+fn possible_links<Row: Record>(
+  exports: [Export<Row>],
+  provisionals: [Batch],
+  finals: [Batch],
+  window: Window,
+) -> List<Pair> {
   claim if are_in_order(finals) {
     every link in result { is_link(provisionals, finals, link, window) }
   }
@@ -295,18 +306,30 @@ fn possible_links(provisionals: [Batch], finals: [Batch], window: Window) -> Lis
     start = finals.partition_point(other => other.day < earliest)
     end = finals.partition_point(other => other.day <= latest)
     for final in start..end {
-      if not are_separate(batch, finals[final]) { links.push(Pair { provisional, final }) }
+      if not are_separate(exports, batch, finals[final]) { links.push(Pair { provisional, final }) }
     }
   }
 
   links
 }
 
-// Two rows are separate things if one export lists both, or if the final one may have been exported
-// before the provisional one happened.
-fn are_separate(provisional: Batch, final: Batch) -> Bool {
+// Two rows are separate things if the final one may have been exported before the provisional one
+// happened, or if the provisional one was still listed once the final one was.
+fn are_separate<Row: Record>(exports: [Export<Row>], provisional: Batch, final: Batch) -> Bool {
   final.known_by < provisional.day
+    or is_listed_after(exports, provisional, final)
     or provisional.export_indexes.any(index => final.export_indexes.has(index))
+}
+
+// Only an export that ends partway says when it was downloaded. Another is only taken to be later
+// if both its position and its period say so, as either alone could be a caller's slip.
+fn is_listed_after<Row: Record>(exports: [Export<Row>], provisional: Batch, final: Batch) -> Bool {
+  first =
+    final.export_indexes.first_where(index => exports[index].period.ends_partway) else return false
+  downloaded_on = exports[first].period.last
+  provisional.export_indexes.any(
+    index => index > first and exports[index].period.last >= downloaded_on
+  )
 }
 
 // Finds the cheapest maximum flow from the provisional batches to the final ones. A link costs the

@@ -61,6 +61,19 @@ pub fn Joined.export_of(self, source: Source) -> read Export<Payment> {
 
 pub fn Joined.row(self, source: Source) -> Payment { @export_of(source).rows[source.row_index] }
 
+// Whether the provisional row is in a later download than the first that has the final one.
+pub fn Joined.outlasts(self, provisional: [Source], final: [Source]) -> Bool {
+  first = @exports.find_where(given => given.period.ends_partway and is_among(final, given))
+    else return false
+  @exports[first + 1..].any(
+    later => is_among(provisional, later) and later.period.last >= @exports[first].period.last
+  )
+}
+
+fn is_among(sources: [Source], given: Export<Payment>) -> Bool {
+  sources.any(source => source.export_name == given.name)
+}
+
 pub fn look_alike(a: Payment, b: Payment) -> Bool { a == Payment { ..b, memo: a.memo } }
 
 pub fn may_become(provisional: Payment, final: Payment, window: Window) -> Bool {

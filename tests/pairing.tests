@@ -38,7 +38,10 @@ fn can_pair(run: Joined, provisional: Form, final: Form, must_be_exact: Bool) ->
     provisional.sources.any(a => final.sources.any(b => a.export_name == b.export_name))
   came_first = final.row.day < provisional.row.day
     and final.sources.any(source => run.export_of(source).period.last.day < provisional.row.day)
-  may_become(provisional.row, final.row, run.window) and not are_side_by_side and not came_first
+  may_become(provisional.row, final.row, run.window)
+    and not are_side_by_side
+    and not came_first
+    and not run.outlasts(provisional.sources, final.sources)
 }
 
 // Tries each partner for the first provisional form, and also tries giving it none.
@@ -84,7 +87,7 @@ fn crowded_export(edit rng: random.Rng, nth: Int) -> Export<Payment> {
     is_pending: (nth % 2 == 0) != (rng.below(6) == 0),
   })
 
-  download("{nth}", days(1, 3 + rng.below(8)), rows)
+  download("{nth}", days(1, 3 + rng.below(8), ends_partway: rng.below(3) == 0), rows)
 }
 
 test "no other pairing has more pairs or closer dates, first of exact matches and then of loose" (

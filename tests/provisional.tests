@@ -136,6 +136,18 @@ test "a final row that vanishes is reported, even if a later download has a prov
   expect sources_of(history) == ["b0", "a0"] and history.disagreements == [missing(1, "b")]
 }
 
+test "a final row still replaces a provisional one if it's unclear which was downloaded first" {
+  (first, second) = each(
+    (days(1, 15, ends_partway: true), days(1, 10, ends_partway: true)),
+    (days(1, 9), days(1, 10, ends_partway: true)),
+  )
+  history = stitch.join([
+    download("a", first, [paid(8, "cafe")]),
+    download("b", second, [pending(8, "cafe")]),
+  ])
+  expect sources_of(history) == ["a0 b0"]
+}
+
 data Invoice { day: Int, is_open: Bool }
 
 Invoice is stitch.Record {

@@ -65,7 +65,8 @@ test "a final row appears as often as in the export that has it most" (drawn: Dr
 }
 
 test "no provisional row is left beside a final row that's free to replace it" (drawn: Drawn) {
-  Joined { exports, window, history } = joined(drawn)
+  run = joined(drawn)
+  Joined { exports, window, history } = run
   entries = history.entries
   for final in entries.filter(entry => not entry.sources.any(source => source.is_provisional)) {
     for left in entries.filter(entry => may_become(entry.row, final.row, window)) {
@@ -73,7 +74,9 @@ test "no provisional row is left beside a final row that's free to replace it" (
         and exports.any(
           given => is_from(final, given.name) and given.period.last.day < left.row.day
         )
-      expect came_first or left.sources.any(source => is_from(final, source.export_name))
+      expect came_first
+        or run.outlasts(left.sources, final.sources)
+        or left.sources.any(source => is_from(final, source.export_name))
     }
   }
 }
