@@ -1,4 +1,4 @@
-import ./tests/samples { days, march }
+import ./tests/samples { days, march, missing }
 
 fn bank() -> Layout {
   Layout {
@@ -82,4 +82,17 @@ test "spaces are ignored around the names and the marker that the caller gives" 
 test "two columns whose names differ only in spaces are refused, since either could be meant" {
   header = "Date,Payee,Amount,Status,{each("Amount", " Amount")}"
   expect read_csv(header, bank()) fails csv.ParseError { kind: :duplicate_column, .. }
+}
+
+test "rows that have nothing in their lasting columns aren't paired by them" {
+  layout = Layout { ..bank(), lasting: each<List<Text>>([], ["Reference"]) }
+  header = "Date,Payee,Amount,Status,Reference\n"
+  hold = read_csv("{header}2026-03-08,Hotel,100.00,Pending,", layout)
+  salary = read_csv("{header}2026-03-12,Salary,-900.00,Posted,", layout)
+  history = stitch.join([
+    stitch.Export { name: "a", period: days(1, 9), rows: hold },
+    stitch.Export { name: "b", period: days(1, 15), rows: salary },
+  ])
+  expect history.entries.map(entry => entry.row) == hold + salary
+  expect history.disagreements == [missing(0, "b")]
 }
