@@ -5,7 +5,7 @@ import random
 import stitch { Export }
 import ../columns { Layout, LayoutError, Marker }
 import ./arbitrary { Drawn, joined }
-import ./samples { Payment, march, paid }
+import ./samples { Payment, days, march, paid }
 
 const header: List<Text> = ["Date", "Payee", "Amount", "Status", "Kind", "Memo"]
 
@@ -119,4 +119,25 @@ test "a named column that's in another case refuses the file, whatever it's name
   }
 
   panic("the file was accepted")
+}
+
+test "rows with different amounts are paired just if their lasting cells agree and say something" {
+  lasting = each<List<Text>>([], ["Payee"], ["Memo"], ["Payee", "Memo"])
+  layout = Layout {
+    date: "Date",
+    stable: ["Amount"],
+    provisional: Marker { column: "Amount", value: "1" },
+    lasting,
+  }
+
+  exports = [1, 2].map(amount => {
+    cells = "2026-03-08,{amount},{each("", " ", "Cafe", "Bus")},{each("", " ", "tea")}"
+    rows = columns.read_csv("Date,Amount,Payee,Memo\n{cells}", layout)
+    Export { name: "{amount}", period: days(1, 9), rows }
+  })
+
+  said =
+    exports.map(given => lasting.map(name => copy given.rows[0].get(name)?.trim() else "").join(""))
+  is_same_thing = said[0] == said[1] and not said[0].is_empty()
+  expect stitch.join(exports).entries.size == if is_same_thing { 1 } else { 2 }
 }
