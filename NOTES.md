@@ -28,4 +28,5 @@
 - A provisional row whose date or stable fields change while it's still provisional counts as two rows.
 - A day whose beginning is in one export and whose end is in another is still a partly covered gap, since the two may not meet.
 - Rows outside an export's period don't add to what it covers.
+- `columns` pairs a row by its lasting columns only if at least one of them isn't blank. So an empty list of them is the same as none.
 - `columns` ignores spaces around cells and column names when it compares them, but not case. It refuses a whole file for one bad date, one named column that isn't there, or two columns with the same name.

@@ -13,7 +13,8 @@ pub data Layout {
   date: Text,
   stable: List<Text>,
   provisional: Marker? = none,
-  // If stable columns may change when a row becomes final, these are the ones that last.
+  // If stable columns may change when a row becomes final, these are the ones that last. A row
+  // with nothing in any of them is only paired by its stable columns.
   lasting: List<Text>? = none,
   read_date: fn(Str) -> Date? = read_iso_date,
 }
@@ -69,7 +70,7 @@ pub fn read_csv(text: Str, layout: Layout, separator: csv.Separator = ',') -> Li
   // A misspelled column is refused, since ignoring it would merge rows that differ.
   date_at = position(header, layout.date)
   stable_at = layout.stable.map(name => position(header, name))
-  lasting_at = layout.lasting.map(names => names.map(name => position(header, name)))
+  lasting_at = (layout.lasting else []).map(name => position(header, name))
   marker =
     layout.provisional.map(given => (position(header, given.column), copy given.value.trim()))
 
@@ -84,7 +85,7 @@ pub fn read_csv(text: Str, layout: Layout, separator: csv.Separator = ',') -> Li
       date,
       is_provisional: marker is some((at, value)) and cells[at].trim() == value,
       stable: trimmed_cells(cells, stable_at),
-      lasting: lasting_at.map(positions => trimmed_cells(cells, positions)),
+      lasting: unless_blank(trimmed_cells(cells, lasting_at)),
     })
   }
 
@@ -97,4 +98,9 @@ fn position(header: [Text], column: Str) -> Int fails LayoutError {
 
 fn trimmed_cells(cells: [Text], positions: [Int]) -> List<Text> {
   positions.map(at => copy cells[at].trim())
+}
+
+// Blank cells are equal, but that's no sign that two rows are the same thing.
+fn unless_blank(take cells: List<Text>) -> List<Text>? {
+  if cells.all(cell => cell.is_empty()) { none } else { cells }
 }
