@@ -100,6 +100,25 @@ test "an exact match isn't broken up to make two loose ones" {
   expect sources_of(history) == ["a0", "a1 b0", "b1"]
 }
 
+test "an exact match goes to the provisional row that can't have been the one with the tip" {
+  (untipped, tipped) = (paid(7, "diner", 2000), paid(6, "diner", 2400))
+  history = stitch.join([
+    download("a", days(1, 5), [pending(4, "diner", 2000), pending(5, "diner", 2000)]),
+    download("b", days(1, 6), [pending(4, "diner", 2000), tipped]),
+    download("c", days(1, 9), [tipped, untipped]),
+  ])
+  expect rows_of(history) == [tipped, untipped] and history.disagreements == []
+  expect sources_of(history) == ["a1 b1 c0", "a0 b0 c1"]
+}
+
+test "an exact match leaves its nearest provisional row to a loose one that has no other choice" {
+  history = joined(
+    [pending(3, "diner", 2000), pending(8, "diner", 2000)],
+    [paid(10, "diner", 2000), paid(14, "diner", 2400)],
+  )
+  expect sources_of(history) == ["a0 b0", "a1 b1"] and history.disagreements == []
+}
+
 test "a final row that has replaced an exact match can't replace a loose one too" {
   history = stitch.join([
     download("a", days(1, 7), [pending(7, "diner", 1000)]),
