@@ -8,10 +8,15 @@ import ./samples { Payment, days, download, paid, pending, rows_of }
 // Times are hours, such that hour / 24 is the day of the month.
 data Purchase { made: Int, settled: Int, provisional: Payment, final: Payment }
 
-fn purchase(edit rng: random.Rng, is_redated: Bool) -> Purchase {
+fn purchase(edit rng: random.Rng, is_redated: Bool, everyone_tips: Bool = true) -> Purchase {
   made = 24 + rng.below(20 * 24)
   settled = made + rng.below(4 * 24)
-  (payee, tip) = if rng.below(3) == 0 { ("diner", 50) } else { ("cafe", 0) }
+  (payee, tip) = if rng.below(3) == 0 {
+    ("diner", if everyone_tips or rng.below(2) == 0 { 50 } else { 0 })
+  } else {
+    ("cafe", 0)
+  }
+
   cents = 300 + 100 * rng.below(2)
   final_day = (if is_redated { settled } else { made }) / 24
   Purchase {
@@ -38,8 +43,8 @@ fn counts(rows: [Payment]) -> Map<Payment, Int> {
 
 test "after each download, the history has each purchase once, as the bank now shows it" {
   var rng = random.new(u64(each(0..150)))
-  is_redated = each(false, true)
-  purchases = List.filled_by(rng.below(150), _ => purchase(edit rng, is_redated))
+  (is_redated, everyone_tips) = each((false, true), (true, true), (true, false))
+  purchases = List.filled_by(rng.below(150), _ => purchase(edit rng, is_redated, everyone_tips))
 
   var exports = List<Export<Payment>>(), now = 24
   while now < 26 * 24 {

@@ -90,7 +90,29 @@ fn crowded_export(edit rng: random.Rng, nth: Int) -> Export<Payment> {
   download("{nth}", days(1, 3 + rng.below(8), ends_partway: rng.below(3) == 0), rows)
 }
 
-test "no other pairing has more pairs or closer dates, first of exact matches and then of loose" (
+// One way to make the exact pairs, and the best loose pairs that it leaves room for.
+data Outcome { exact: Score, loose: Score }
+
+// Lists every way to make the exact pairs. The `passed` provisional forms were given no exact
+// partner.
+fn outcomes(run: Joined, provisionals: [Form], finals: [Form], passed: [Form]) -> List<Outcome> {
+  first = provisionals.first() else {
+    loose = best_score(passed, finals, (a, b) => can_pair(run, a, b, false))
+    return [Outcome { exact: Score {}, loose }]
+  }
+
+  var found = outcomes(run, provisionals[1..], finals, passed + [first])
+  for at, final in finals {
+    if not can_pair(run, first, final, true) { continue }
+    for rest in outcomes(run, provisionals[1..], finals[..at] + finals[at + 1..], passed) {
+      found.push(Outcome { ..rest, exact: rest.exact.with_pair(first, final) })
+    }
+  }
+
+  found
+}
+
+test "no other pairing has more exact pairs, or else more pairs, or has closer dates at no cost" (
   seed: u64,
 ) {
   var rng = random.new(seed)
@@ -99,14 +121,16 @@ test "no other pairing has more pairs or closer dates, first of exact matches an
     run = Joined(List.filled_by(2 + rng.below(3), nth => crowded_export(edit rng, nth)), window)
 
     var provisionals = forms(run, true), finals = forms(run, false)
-    for must_be_exact in [true, false] {
-      best = best_score(provisionals, finals, (a, b) => can_pair(run, a, b, must_be_exact))
-      expect take_pairs(
-        edit provisionals,
-        edit finals,
-        (a, b) => can_pair(run, a, b, must_be_exact),
-      ) == best
-    }
+    ways = outcomes(run, provisionals, finals, [])
+    closest_exact = best_score(provisionals, finals, (a, b) => can_pair(run, a, b, true))
+    exact = take_pairs(edit provisionals, edit finals, (a, b) => can_pair(run, a, b, true))
+    closest_loose = best_score(provisionals, finals, (a, b) => can_pair(run, a, b, false))
+    loose = take_pairs(edit provisionals, edit finals, (a, b) => can_pair(run, a, b, false))
+
+    expect ways.map(way => (way.exact.pairs, way.loose.pairs)).max() == (exact.pairs, loose.pairs)
+    expect loose == closest_loose
+    expect exact == closest_exact
+      or ways.any(way => way.exact == closest_exact and way.loose.pairs < loose.pairs)
 
     // A pair that's left is one that wasn't allowed.
     expect not provisionals.any(a => finals.any(b => a.entry_index == b.entry_index))
