@@ -66,7 +66,7 @@ The window is optional. By default a final row may be dated up to 7 days after i
 ## How it decides
 1. An export with the same period and rows as an earlier one is left out.
 2. Rows with the same date and stable fields are counted in each export, provisional and final ones separately. The largest count is how many there were.
-3. Provisional rows are paired with final rows in the window that have the same stable fields. It makes as many pairs as it can, and prefers close dates. The rest are then paired by their lasting fields. Rows that one export lists side by side are never paired, and nor is a row that's known to have stayed provisional after the other was final.
+3. Provisional rows are paired with final rows in the window that have the same stable fields. It makes as many pairs as it can, and prefers close dates. The rest are then paired by their lasting fields, and an exact match gives up the closest date if that makes room for another pair. Rows that one export lists side by side are never paired, and nor is a row that's known to have stayed provisional after the other was final.
 
 Without identifiers, a pair is an inference. If a row's real final form is in a gap, a later look-alike may be taken for it. The entry's sources show each pair.
 

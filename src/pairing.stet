@@ -1,6 +1,6 @@
 // Pairs provisional rows with their final forms.
 
-part proofs/pairing
+part set_aside, proofs/pairing
 
 import graph
 import ./exports { Export, Record, look_alike }
@@ -26,7 +26,7 @@ data Batch {
 data Pair { provisional: Int, final: Int }
 
 // Folds each provisional event that has a final form into that form. Exact matches are made first,
-// so that a looser match can't break one up.
+// so that a looser match can't break one up, but they leave it the events that they can spare.
 pub fn replace_provisional<Row: Record>(
   exports: [Export<Row>],
   edit events: List<Event>,
@@ -36,7 +36,8 @@ pub fn replace_provisional<Row: Record>(
     are_single_things(exports, events, window) and have_same_rows(exports, events, old events)
   }
 
-  replace_by(exports, edit events, window, row => some(row.stable_fields()))
+  for_loose_pairs = set_aside(exports, events, window)
+  replace_by(exports, edit events, window, row => some(row.stable_fields()), for_loose_pairs)
   replace_by(exports, edit events, window, row => row.lasting_fields())
 }
 
@@ -45,13 +46,14 @@ fn replace_by<Row: Record, Fields: Key + Copy + Owned>(
   edit events: List<Event>,
   window: Window,
   fields_to_match: fn(Row) -> Fields?,
+  left_out: Set<Int> = Set(),
 ) {
   spec is_sound = are_single_things(exports, old events, window) and only_matches(fields_to_match)
 
   claim if is_sound { are_single_things(exports, events, window) }
   claim if is_sound { have_same_rows(exports, events, old events) }
 
-  pairs = find_pairs(exports, events, window, fields_to_match)
+  pairs = find_pairs(exports, events, window, fields_to_match, left_out)
   for at, pair in pairs {
     invariant if is_sound {
       every later in at..pairs.size {
@@ -90,6 +92,7 @@ fn find_pairs<Row: Record, Fields: Key + Copy + Owned>(
   events: [Event],
   window: Window,
   fields_to_match: fn(Row) -> Fields?,
+  left_out: Set<Int>,
 ) -> List<Pair> {
   spec is_sound = only_matches(fields_to_match)
 
@@ -99,27 +102,8 @@ fn find_pairs<Row: Record, Fields: Key + Copy + Owned>(
 
   claim share_no_event(result)
 
-  var provisionals = Map<Fields, List<Int>>(), finals = Map<Fields, List<Int>>()
-  for at, event in events {
-    invariant every fields, chosen in provisionals {
-      chosen.all_distinct(index => index) and every index in chosen {
-        index < at and is_candidate(exports, events, index, true, fields_to_match, fields)
-      }
-    }
-
-    invariant every fields, chosen in finals {
-      chosen.all_distinct(index => index) and every index in chosen {
-        index < at and is_candidate(exports, events, index, false, fields_to_match, fields)
-      }
-    }
-
-    if event.is_paired { continue }
-    row = row_at(exports, event.shown)
-    fields = fields_to_match(row) else continue
-    edit side = if row.is_provisional() { provisionals } else { finals }
-    side.get_or_insert(fields, []).push(at)
-  }
-
+  provisionals = candidates_by(exports, events, true, fields_to_match, left_out)
+  finals = candidates_by(exports, events, false, fields_to_match, left_out)
   var pairs = List<Pair>()
   for fields, waiting in provisionals {
     invariant every pair in pairs {
@@ -148,6 +132,37 @@ fn find_pairs<Row: Record, Fields: Key + Copy + Owned>(
   }
 
   pairs
+}
+
+// Groups the unpaired events that are provisional, or those that are final, by these fields.
+fn candidates_by<Row: Record, Fields: Key + Copy + Owned>(
+  exports: [Export<Row>],
+  events: [Event],
+  is_provisional: Bool,
+  fields_to_match: fn(Row) -> Fields?,
+  left_out: Set<Int> = Set(),
+) -> Map<Fields, List<Int>> {
+  claim every fields, chosen in result {
+    chosen.all_distinct(index => index) and every index in chosen {
+      is_candidate(exports, events, index, is_provisional, fields_to_match, fields)
+    }
+  }
+
+  var groups = Map<Fields, List<Int>>()
+  for at, event in events {
+    invariant every fields, chosen in groups {
+      chosen.all_distinct(index => index) and every index in chosen {
+        index < at and is_candidate(exports, events, index, is_provisional, fields_to_match, fields)
+      }
+    }
+
+    row = row_at(exports, event.shown)
+    if event.is_paired or row.is_provisional() != is_provisional or left_out.has(at) { continue }
+    fields = fields_to_match(row) else continue
+    groups.get_or_insert(fields, []).push(at)
+  }
+
+  groups
 }
 
 fn pair_events<Row: Record>(
@@ -357,7 +372,12 @@ fn pairs_per_link(provisionals: [Batch], finals: [Batch], links: [Pair]) -> List
     edges.push(Edge { from: first_final + at, to: sink, capacity: batch.event_indexes.size })
   }
 
-  network = graph.Network.from_edges(sink + 1, edges.map(edge => (edge.from, edge.to)))
+  cheapest_flow(sink + 1, edges, source, sink)[..links.size]
+}
+
+// Returns how much each edge carries in the cheapest maximum flow.
+fn cheapest_flow(node_count: Size, edges: [Edge], source: Size, sink: Size) -> List<u32> {
+  network = graph.Network.from_edges(node_count, edges.map(edge => (edge.from, edge.to)))
     else panic("the network has fewer than 2^30 edges")
   flow = network.min_cost_flow(
     source,
@@ -366,7 +386,7 @@ fn pairs_per_link(provisionals: [Batch], finals: [Batch], links: [Pair]) -> List
     costs: edges.map(edge => u32(edge.cost)),
     max_total: Int.max_value(),
   )
-  flow.edge_flows[..links.size]
+  flow.edge_flows
 }
 
 data Edge { from: Int, to: Int, capacity: Int, cost: Int = 0 }

@@ -1,0 +1,95 @@
+// Chooses the events to pair by their lasting fields. Exact matches are made first, but there's
+// often a choice of them, and the wrong one could take a loose match's only partner.
+
+part of pairing
+
+// A flow network whose first nodes are the events.
+data Routes { node_count: Int, edges: List<Edge> = [] }
+
+// Returns the events that are paired loosely in a pairing that has the most exact pairs, and then
+// the most pairs. As few of them as possible are taken from the closest exact pairs.
+fn set_aside<Row: Record>(exports: [Export<Row>], events: [Event], window: Window) -> Set<Int> {
+  (source, sink) = (events.size, events.size + 1)
+  var routes = Routes { node_count: events.size + 2 }
+  routes.add_matches(exports, events, window, row => row.lasting_fields())
+  loose_edges = routes.edges.size
+  if loose_edges == 0 { return Set() }
+  routes.add_matches(exports, events, window, row => some(row.stable_fields()))
+
+  // Breaking up an exact pair can gain at most two loose ones, so it has to be worth more than
+  // both. Against leaving a row unpaired, it saves three units, and a loose pair saves one. A unit
+  // outweighs every move from the closest exact pairs, which costs 1 for each event.
+  unit = events.size + 1
+  var loose_costs = List.filled(events.size, unit)
+  for pair in find_pairs(exports, events, window, row => some(row.stable_fields()), Set()) {
+    loose_costs[pair.provisional] += 1
+    loose_costs[pair.final] += 1
+  }
+
+  for edit edge in routes.edges[..loose_edges] {
+    if edge.event(events) is some(at) { edge.cost = loose_costs[at] }
+  }
+
+  for at, event in events {
+    if row_at(exports, event.shown).is_provisional() {
+      routes.edges.push(Edge { from: source, to: at, capacity: 1 })
+      routes.edges.push(Edge { from: at, to: sink, capacity: 1, cost: 3 * unit })
+    } else {
+      routes.edges.push(Edge { from: at, to: sink, capacity: 1 })
+    }
+  }
+
+  flows = cheapest_flow(routes.node_count, routes.edges, source, sink)
+  var chosen = Set<Int>()
+  for nth, edge in routes.edges[..loose_edges] {
+    if flows[nth] > 0 and edge.event(events) is some(at) { chosen.add(at) }
+  }
+
+  chosen
+}
+
+// Returns the event that this edge joins to its batch, or none if it links two batches.
+fn Edge.event(self, events: [Event]) -> Int? {
+  node = min(@from, @to)
+  if node < events.size { node } else { none }
+}
+
+// Adds a route from each provisional event to each final one that it may pair with by these fields.
+// It goes through their batches, and ignores the delay, since weighing that here is far slower.
+fn Routes.add_matches<Row: Record, Fields: Key + Copy + Owned>(
+  edit self,
+  exports: [Export<Row>],
+  events: [Event],
+  window: Window,
+  fields_to_match: fn(Row) -> Fields?,
+) {
+  finals_by_fields = candidates_by(exports, events, false, fields_to_match)
+  for fields, waiting in candidates_by(exports, events, true, fields_to_match) {
+    candidates = finals_by_fields.get(fields) else continue
+    provisionals = batches(exports, events, waiting)
+    finals = batches(exports, events, candidates)
+    first_provisional = @node_count
+    first_final = first_provisional + provisionals.size
+    @node_count = first_final + finals.size
+
+    for link in possible_links(exports, provisionals, finals, window) {
+      @edges.push(Edge {
+        from: first_provisional + link.provisional,
+        to: first_final + link.final,
+        capacity: provisionals[link.provisional].event_indexes.size,
+      })
+    }
+
+    for nth, batch in provisionals {
+      for at in batch.event_indexes {
+        @edges.push(Edge { from: at, to: first_provisional + nth, capacity: 1 })
+      }
+    }
+
+    for nth, batch in finals {
+      for at in batch.event_indexes {
+        @edges.push(Edge { from: first_final + nth, to: at, capacity: 1 })
+      }
+    }
+  }
+}
