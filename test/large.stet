@@ -46,6 +46,20 @@ fn look_alikes(count: Size, first_balance: Int, is_pending: Bool = false) -> Lis
   })
 }
 
+// One day is downloaded again and again, and each time one more of its look-alikes has become
+// final.
+fn polled(count: Size) -> List<Export<Row>> {
+  day = Date.from_day_number(0)
+  List.filled_by(count + 1, final_count => Export {
+    name: "poll {final_count}",
+    period: Period { first: day, last: day },
+    rows: List.filled_by(count, at => Row { day, payee: "toll", is_pending: at >= final_count }),
+  })
+}
+
+// Each shape takes a second or two, so only work that grows much faster than the input gets here.
+const time_limit = 20s
+
 fn measure(title: Str, exports: [Export<Row>], expected_entries: Int) {
   start = Clock.monotonic()
   history = stitch.join(exports)
@@ -56,11 +70,13 @@ fn measure(title: Str, exports: [Export<Row>], expected_entries: Int) {
 
   rows = exports.sum(given => given.rows.size)
   Console.print("{title}: {rows.with_commas()} rows in {exports.size} exports, {elapsed.ms()} ms")
+  if elapsed > time_limit { panic("joining took too long") }
 }
 
 fn main() {
   measure("monthly for ten years", rolling(3600, step: 30, length: 90, rows_per_day: 100), 360_000)
   measure("daily for ten years", rolling(3600, step: 1, length: 30, rows_per_day: 10), 36_000)
+  measure("look-alikes that become final one export at a time", polled(1500), 1500)
 
   count = 50_000
   final = download(0, 1, look_alikes(count, 0))
