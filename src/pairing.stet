@@ -18,9 +18,11 @@ data Batch {
   day: Int,
   // The earliest day on which an export that lists them could have been downloaded.
   known_by: Int,
+  // The first of their exports that ends partway, and so says when it was downloaded.
+  first_partway: Size?,
   export_indexes: List<Size>,
   event_indexes: List<Int>,
-}
+} where export_indexes.is_sorted()
 
 // The indexes of two events, or of two batches.
 data Pair { provisional: Int, final: Int }
@@ -241,6 +243,7 @@ fn batches<Row: Record>(exports: [Export<Row>], events: [Event], chosen: [Int]) 
     found.push(Batch {
       day,
       known_by: max(day, first_end),
+      first_partway: export_indexes.first_where(index => exports[index].period.ends_partway),
       export_indexes,
       event_indexes: group.value,
     })
@@ -333,18 +336,24 @@ fn possible_links<Row: Record>(
 fn are_separate<Row: Record>(exports: [Export<Row>], provisional: Batch, final: Batch) -> Bool {
   final.known_by < provisional.day
     or is_listed_after(exports, provisional, final)
-    or provisional.export_indexes.any(index => final.export_indexes.has(index))
+    or provisional.exports_from(final.export_indexes[0])
+      .any(index => final.export_indexes.has(index))
 }
 
-// Only an export that ends partway says when it was downloaded. Another is only taken to be later
-// if both its position and its period say so, as either alone could be a caller's slip.
+// An export is only taken to be later if both its position and its period say so, as either alone
+// could be a caller's slip.
 fn is_listed_after<Row: Record>(exports: [Export<Row>], provisional: Batch, final: Batch) -> Bool {
-  first =
-    final.export_indexes.first_where(index => exports[index].period.ends_partway) else return false
-  downloaded_on = exports[first].period.last
-  provisional.export_indexes.any(
-    index => index > first and exports[index].period.last >= downloaded_on
-  )
+  first = final.first_partway else return false
+  provisional.exports_from(first + 1)
+    .any(index => exports[index].period.last >= exports[first].period.last)
+}
+
+// Skips the batch's earlier exports, of which there may be thousands, and it's asked for every
+// link.
+fn Batch.exports_from(self, first: Int) -> [Size] {
+  claim every index in @export_indexes { index < first or result.has(index) }
+
+  @export_indexes[@export_indexes.partition_point(index => index < first)..]
 }
 
 // Finds the cheapest maximum flow from the provisional batches to the final ones. A link costs the

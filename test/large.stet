@@ -52,12 +52,13 @@ fn polled(count: Size) -> List<Export<Row>> {
   day = Date.from_day_number(0)
   List.filled_by(count + 1, final_count => Export {
     name: "poll {final_count}",
-    period: Period { first: day, last: day },
+    period: Period { first: Date.from_day_number(-final_count), last: day },
     rows: List.filled_by(count, at => Row { day, payee: "toll", is_pending: at >= final_count }),
   })
 }
 
-// Each shape takes a second or two, so only work that grows much faster than the input gets here.
+// Each shape takes a few seconds at most, so only work that grows much faster than the input gets
+// here.
 const time_limit = 20s
 
 fn measure(title: Str, exports: [Export<Row>], expected_entries: Int) {
