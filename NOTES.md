@@ -1,6 +1,11 @@
 # Notes
 
 ## Open questions about the spec
+- **Should a pair be flagged if the row's real final form may not have been exported?** It isn't. A coffee is pending on the 8th, the next export starts on the 10th, and it has another coffee on the 14th. The history has one coffee and no warning, which is wrong if the bank keeps a row's date. The alternative is to list such pairs for review, or to have the caller say whether dates change.
+- **May `join` rely on the order of the exports alone?** Pairing only uses it where the periods agree. So a final row in an older export that doesn't end partway can replace a provisional row of a newer one, and isn't reported as missing from it. And with `days_before`, a statement that's downloaded later, but ends before the provisional row's date, stops a true pair. Trusting the order would settle both, but would count rows twice for a caller who gets it wrong.
+- **Should an exact match be broken up to make two loose ones?** It isn't. If a dinner of 30 is tipped up to 40 while another of 40 is pending, those two may be paired, which can leave the 30 as an extra, provisional entry. It's reported if a later export fully covers its date. The alternative pairs more rows, but hides more canceled holds.
+- **Should `columns` be able to tell a charge from a refund?** With `lasting: ["Payee"]`, a pending charge may be replaced by that payee's refund, with no warning. A `Record` of the caller's own can prevent that, as the demo's does. `Layout` would need a new option.
+- **Should other fields decide which look-alike is missing?** Only counts do. If one export has just the tea, a second just the bun and a third both, the first two rows are merged, and the first export is said to lack the tea. Rows from `columns` are only equal in every field if their spaces and their order of columns are the same too, so reformatting a file can also change which one is reported.
 - **One export stops partway through a day, another starts partway through it, and both list the same row. Is that one row or two?** Nothing in the exports can tell. The history has one, and lists it in `possible_repeats`.
 - **Does a disputed row stay in the history?** It does, even if it's a provisional row that vanished without a final form, such as a canceled hold. The disagreement points to it, and the caller may drop it.
 - **What is "the same export"?** One with the same period and the same rows in the same order, whatever its name. Its first name is the one that's reported. So two different slices from the middle of one day count as one export if they list the very same rows, and nothing is put in `possible_repeats`.
@@ -18,7 +23,7 @@
 
 ## Other rules that a user would notice
 - If a row's other fields differ between exports, it's shown as it is in the export that has the most rows with its date and stable fields. Among equals, that's the one given last.
-- Among rows with the same date and stable fields, those that are equal in every field are merged with each other where they can be, and the rest in order. Exports are lined up one at a time, from the one with the fewest such rows, and each has a row merged with every row so far. So fields that aren't stable never change how many entries there are.
+- Among rows with the same date and stable fields, those that are equal in every field are merged with each other where they can be, and the rest in order. Exports are lined up one at a time, from the one with the fewest such rows, and each has a row merged with every row so far. So fields that are neither stable nor lasting never change how many entries there are.
 - Within a day, entries are in the order of the exports that they're shown from, and then in that export's own order.
 - Once a provisional row is replaced, its entry has the final row's date, and can only be missing from an export that fully covers that date.
 - A provisional row that's a possible repeat stays one after it's replaced, even if an export fully covers its final date.
@@ -29,4 +34,4 @@
 - A day whose beginning is in one export and whose end is in another is still a partly covered gap, since the two may not meet.
 - Rows outside an export's period don't add to what it covers.
 - `columns` pairs a row by its lasting columns only if at least one of them isn't blank. So an empty list of them is the same as none.
-- `columns` ignores spaces around cells and column names when it compares them, but not case. It refuses a whole file for one bad date, one named column that isn't there, or two columns with the same name.
+- `columns` ignores spaces around column names and around the cells that the layout names, but not case. A file that differs from another in spaces is still a different export. It refuses a whole file for one bad date, one row with too many or too few cells, one named column that isn't there, or two columns with the same name.

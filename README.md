@@ -68,7 +68,7 @@ The window is optional. By default a final row may be dated up to 7 days after i
 2. Rows with the same date and stable fields are counted in each export, provisional and final ones separately. The largest count is how many there were.
 3. Provisional rows are paired with final rows in the window that have the same stable fields. It makes as many pairs as it can, and prefers close dates. The rest are then paired by their lasting fields, and an exact match gives up the closest date if that makes room for another pair. Rows that one export lists side by side are never paired, and nor is a row that's known to have stayed provisional after the other was final.
 
-Without identifiers, a pair is an inference. If a row's real final form is in a gap, a later look-alike may be taken for it. The entry's sources show each pair.
+Without identifiers, a pair is an inference. If a row's real final form is in no export, a later look-alike may be taken for it, and the history is then one row short with no warning. That can happen without any gap, so **start each download on or before the date of the last one's oldest provisional row.** The entry's sources show each pair.
 
 ## Naming columns at run time
 If your users choose the fields, `columns` reads a CSV file into rows that you can join.
@@ -87,7 +87,7 @@ test "rows are read by the names of their columns" {
   expect rows[0].is_provisional and rows[0].get("Amount") == "20.00"
 }
 ```
-Cells are compared as text, so 3.5 and 3.50 differ. For dates in another format, set the layout's `read_date` to a function of your own.
+Cells are compared as text, so 3.5 and 3.50 differ. With only the payee as a lasting column, a refund can be taken for a pending charge, so add a column that tells them apart if there is one. For dates in another format, set the layout's `read_date` to a function of your own.
 
 ## What's proved
 These are proved of what `join` returns, for any exports and any window. An export that repeats an earlier one isn't counted. Rows *look alike* if they have the same date and stable fields, and are both final or both provisional.
@@ -98,10 +98,10 @@ These are proved of what `join` returns, for any exports and any window. An expo
 - The overlap is counted once. A final row appears as often as in the export that has it most often. So does a provisional row, if you include the entries that replaced it.
 - An entry shows one of its sources, and the others look like that one, apart from at most one provisional row that it replaced, which several exports may list. The entry is then final, is within the window, and has that row's stable or lasting fields.
 - An entry is reported as missing from exactly the exports that fully cover its date and aren't among its sources.
-- No merge can hide a missing row. If an export fully covers a row's date, it gets one report for each copy that it has fewer than the export with the most. It's let off at most one for each of its provisional rows that could become that row, or for each entry that the row could become.
+- Only a pair can excuse a missing row. If an export fully covers a row's date, it gets one report for each copy that it has fewer than the export with the most. It's let off at most one for each of its provisional rows that could become that row, or for each entry that the row could become.
 - The gaps hold exactly the days that no export fully covers, between the earliest start and the latest end, and each is rightly marked as partly covered or not.
 
-**Where the proofs stop.** They show that each pair is allowed, but not that any pair is made, or that it's the best one. They're for calls that don't panic. They're checked for a sample type of row, and all but the first also for the rows that `columns` reads (proved.stet). They trust your periods and what your `Record` says about each row.
+**Where the proofs stop.** They show that each pair matches and is in the window, but not that any pair is made, or that it's the right one. A wrong pair would hide a row, and only tests guard against that. They're for calls that don't panic. They're checked for a sample type of row, and all but the first also for the rows that `columns` reads (proved.stet). They trust your periods and what your `Record` says about each row.
 
 **Also checked on every call,** whatever the type of row: once rows are merged and paired, each is in exactly one group, and no group has two rows of one export. A bug there would panic. Making the entries from those groups is proved, and isn't checked again.
 
@@ -109,8 +109,9 @@ These are proved of what `join` returns, for any exports and any window. An expo
 
 | What | How |
 |-|-|
-| There are as many pairs as there can be, with the closest dates, and exact matches first. An earlier final row from an export that had already ended isn't used. | Against a search of every possible pairing, with generated exports and windows. Also against a simulated bank whose true history is known. |
+| There are as many exact pairs as there can be, and then as many loose ones. They have the closest dates, unless that could lose a pair. A final row that's known to have come first isn't used. | Against a search of every possible pairing, with generated exports and windows. Also against a simulated bank whose true history is known. |
 | `possible_repeats` | Against its rule on generated exports, and against what really happened when days are cut at either end or both. |
 | Which look-alike is merged with which, which version is shown, the order of the results, that nothing is reported twice, and `:outside_period` | On examples and generated exports. |
 | Reading CSV with `columns` | Generated files, with their columns shuffled and padded, have to give the same entries as the rows that they were written from. |
-| Speed | test/large.stet joins a million rows, which takes about a second or less. |
+| Speed | test/large.stet joins a million rows, which takes about a second or less. Rows that have lasting fields can take three times as long, and aren't in that script. |
+| A program can import this without proving anything about its rows | test/importer.sh proves one whose `Record` may panic. |
