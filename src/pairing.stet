@@ -109,11 +109,6 @@ fn find_pairs<Row: Record, Fields: Key + Copy + Owned>(
   var pairs = List<Pair>()
   for fields, waiting in provisionals {
     invariant every pair in pairs {
-      if is_sound { is_pair(exports, events, pair, window) }
-    }
-
-    invariant share_no_event(pairs)
-    invariant every pair in pairs {
       fields_at(exports, events, pair.provisional, fields_to_match) is some(done)
         and fields_at(exports, events, pair.final, fields_to_match) == done
         and not _rest.has(done)

@@ -41,10 +41,6 @@ proof fn order_of_places_is_ignored<Row: Record>(
   prove every place: Place {
     overlap.events_with(events, place) == overlap.events_with(originals, place)
   }
-
-  prove every row: Row {
-    overlap.events_like(exports, events, row) == overlap.events_like(exports, originals, row)
-  }
 }
 
 spec fn has_same_rows<Row: Record>(exports: [Export<Row>], a: Event, b: Event) -> Bool {

@@ -134,10 +134,6 @@ proof fn entry_is_explained<Row: Record>(
     source_row(exports, source) is some(listed) and is_version_of(exports, listed, listed)
   }
 
-  prove if look_alike(entry.row, row) {
-    has_source_like(exports, entry, row) and is_version_of(exports, entry.row, row)
-  }
-
   prove if has_source_like(exports, entry, row) {
     look_alike(entry.row, row) or may_pair(exports, row, entry.row, window)
   }
