@@ -20,6 +20,9 @@ pub data History<Row> {
   // The indexes of entries that may each stand for several rows, because they were merged from
   // different parts of a day that no export fully covers.
   possible_repeats: List<Size>,
+  // The indexes, in ascending order, of entries that replaced a provisional row whose date isn't
+  // fully covered by any export that lists the final one. Each may be two things.
+  unconfirmed_pairs: List<Size>,
 }
 
 // One thing that happened. Its sources are in the order in which their exports were given, and
@@ -69,7 +72,7 @@ pub fn history_of<Row: Record>(
     if may_be_repeat(exports, event) { possible_repeats.push(at) }
   }
 
-  History { entries, gaps, disagreements, possible_repeats }
+  History { entries, gaps, disagreements, possible_repeats, unconfirmed_pairs: [] }
 }
 
 fn put_in_order<Row: Record>(
