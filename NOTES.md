@@ -1,7 +1,6 @@
 # Notes
 
 ## Open questions about the spec
-- **Should a pair be flagged if the row's real final form may not have been exported?** It isn't. A coffee is pending on the 8th, the next export starts on the 10th, and it has another coffee on the 14th. The history has one coffee and no warning, which is wrong if the bank keeps a row's date. The alternative is to list such pairs for review, or to have the caller say whether dates change.
 - **May `join` rely on the order of the exports alone?** Pairing only uses it where the periods agree. So a final row in an older export that doesn't end partway can replace a provisional row of a newer one, and isn't reported as missing from it. And with `days_before`, a statement that's downloaded later, but ends before the provisional row's date, stops a true pair. Trusting the order would settle both, but would count rows twice for a caller who gets it wrong.
 - **Should an exact match be broken up to make two loose ones?** It isn't. If a dinner of 30 is tipped up to 40 while another of 40 is pending, those two may be paired, which can leave the 30 as an extra, provisional entry. It's reported if a later export fully covers its date. The alternative pairs more rows, but hides more canceled holds.
 - **Should `columns` be able to tell a charge from a refund?** With `lasting: ["Payee"]`, a pending charge may be replaced by that payee's refund, with no warning. A `Record` of the caller's own can prevent that, as the demo's does. `Layout` would need a new option.
@@ -20,6 +19,7 @@
 6. A provisional row is replaced only by a matching final row that's close enough in time, and a final row replaces at most one.
 7. Every day from the first export's start to the last one's end is either fully covered or reported as a gap, and never both.
 8. A program that imports the package has nothing to prove about its rows. So write `claim if`, and never `proved require`, in code that `join` reaches.
+9. An entry is in `unconfirmed_pairs` exactly when it replaced a provisional row, and no export that lists its final row fully covers the provisional row's date. That goes for exact and loose pairs alike.
 
 ## Other rules that a user would notice
 - If a row's other fields differ between exports, it's shown as it is in the export that has the most rows with its date and stable fields. Among equals, that's the one given last.

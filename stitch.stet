@@ -46,6 +46,9 @@ pub fn join<Row: Record>(exports: [Export<Row>], window: Window = Window {}) -> 
 
   claim if succeeds { history.reports_what_is_missing(result, counted) }
   claim if succeeds { rules.reports_each_shortfall(counted, result, window) }
+  claim if succeeds {
+    rules.lists_unconfirmed_pairs(counted, result.entries, result.unconfirmed_pairs)
+  }
 
   distinct = input.without_repeats(exports)
   var events = overlap.find_events(distinct)

@@ -163,6 +163,36 @@ pub spec fn has_replaced<Row: Record>(
   }
 }
 
+// Rule 9. The list has just the unconfirmed entries, in ascending order, each once.
+pub spec fn lists_unconfirmed_pairs<Row: Record>(
+  exports: [Export<Row>],
+  entries: [Entry<Row>],
+  listed: [Size],
+) -> Bool {
+  (every nth in 1..listed.size { listed[nth - 1] < listed[nth] }) and every at: Size {
+    listed.has(at) == (at < entries.size and is_unconfirmed(exports, entries[at]))
+  }
+}
+
+// Whether the entry replaced a provisional row, and no export that lists its final row fully covers
+// the provisional row's date.
+pub spec fn is_unconfirmed<Row: Record>(exports: [Export<Row>], entry: Entry<Row>) -> Bool {
+  not entry.row.is_provisional() and any source in entry.sources {
+    source_row(exports, source) is some(replaced)
+      and replaced.is_provisional()
+      and every given in exports {
+        not (lists_final_row(given, entry)
+          and fully_covers(given.period, replaced.date().day_number()))
+      }
+  }
+}
+
+pub spec fn lists_final_row<Row: Record>(given: Export<Row>, entry: Entry<Row>) -> Bool {
+  any source in entry.sources {
+    source.export_name == given.name and not source.is_provisional
+  }
+}
+
 // Rules 2, 3, 4 and 6 together.
 pub spec fn are_kept<Row: Record>(
   exports: [Export<Row>],

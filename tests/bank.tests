@@ -56,6 +56,7 @@ test "after each download, the history has each purchase once, as the bank now s
     history = stitch.join(exports)
     expect counts(rows_of(history)) == counts(statement(purchases, 1, now).rows)
     expect history.disagreements == [] and history.possible_repeats == []
+    expect history.unconfirmed_pairs == []
   }
 }
 
@@ -75,5 +76,26 @@ test "however little the downloads overlap, each row of the latest is shown as i
 
     shown = counts(rows_of(stitch.join(exports, window)))
     for row, count in counts(latest.rows) { expect (shown.get(row) else 0) >= count }
+  }
+}
+
+test "however little the downloads overlap, there's an unconfirmed pair for each lost purchase" (
+  seed: u64,
+  is_redated: Bool,
+) {
+  var rng = random.new(seed)
+  purchases = List.filled_by(rng.below(60), _ => purchase(edit rng, is_redated))
+
+  var exports = List<Export<Payment>>(), exported = Set<Int>(), now = 24
+  while now < 26 * 24 {
+    now += 1 + rng.below(3 * 24)
+    first_day = max(1, now / 24 - rng.below(5))
+    exports.push(statement(purchases, first_day, now))
+    for at, bought in purchases {
+      if not statement([bought], first_day, now).rows.is_empty() { exported.add(at) }
+    }
+
+    history = stitch.join(exports)
+    expect exported.size - history.entries.size <= history.unconfirmed_pairs.size
   }
 }
