@@ -33,8 +33,9 @@ test "both coffees are kept, and the bus fare is counted once" {
   expect history.entries.map(entry => entry.row) == [coffee, coffee, fare]
   expect history.entries[2].sources.map(source => source.export_name) == ["first", "second"]
 
-  // Show these three to your user whenever they aren't empty.
-  expect history.gaps == [] and history.disagreements == [] and history.possible_repeats == []
+  // Show these four to your user whenever they aren't empty.
+  expect history.gaps == [] and history.disagreements == []
+  expect history.possible_repeats == [] and history.unconfirmed_pairs == []
 }
 ```
 demo/main.stet is a whole program, which reads CSV and prints every part of the result.
@@ -62,13 +63,19 @@ The window is optional. By default a final row may be dated up to 7 days after i
 | `gaps` | The runs of days that no export fully covers, from the earliest period's start to the latest one's end. Each says whether it `is_partly_covered`. |
 | `disagreements` | An `entry_index`, an `export_name` and a `kind`. It's `:missing` if the export fully covers the entry's date and lists it in no form, and `:outside_period` if the export lists it on a date outside its own period. The entry stays in the history. |
 | `possible_repeats` | The indexes of entries that may each be several rows, because they were merged from different parts of a day that no export fully covers. A download of the whole day settles it. |
+| `unconfirmed_pairs` | The indexes, in ascending order, of entries that may each hide a row. Each replaced a provisional row, and no export that lists its final row fully covers the provisional row's date. |
 
 ## How it decides
 1. An export with the same period and rows as an earlier one is left out.
 2. Rows with the same date and stable fields are counted in each export, provisional and final ones separately. The largest count is how many there were.
 3. Provisional rows are paired with final rows in the window that have the same stable fields. It makes as many pairs as it can, and prefers close dates. The rest are then paired by their lasting fields, and an exact match gives up the closest date if that makes room for another pair. Rows that one export lists side by side are never paired, and nor is a row that's known to have stayed provisional after the other was final.
 
-Without identifiers, a pair is an inference. If a row's real final form is in no export, a later look-alike may be taken for it, and the history is then one row short with no warning. That can happen without any gap, so **start each download on or before the date of the last one's oldest provisional row.** The entry's sources show each pair.
+Without identifiers, a pair is an inference. If a row's real final form is in no export, a later look-alike may be taken for it, and the history is then one row short. That can happen without any gap, so check `unconfirmed_pairs`.
+
+- **To settle one, add a single download that fully covers the provisional row's date and reaches the final row's.** It either confirms the pair or brings back the hidden row. A download of the provisional date alone can't confirm it. The entry's sources lead to the provisional row.
+- To have fewer of them, start each download on or before the date of the last one's oldest provisional row.
+- If your bank never changes a row's date, use a window of 0 days, `Window { days_after: 0 }`. No other day's row can then be taken for it.
+- A pair that isn't listed is still an inference. A canceled hold and a later purchase that matches it look just like one purchase.
 
 ## Naming columns at run time
 If your users choose the fields, `columns` reads a CSV file into rows that you can join.
@@ -99,6 +106,7 @@ These are proved of what `join` returns, for any exports and any window. An expo
 - An entry shows one of its sources, and the others look like that one, apart from at most one provisional row that it replaced, which several exports may list. The entry is then final, is within the window, and has that row's stable or lasting fields.
 - An entry is reported as missing from exactly the exports that fully cover its date and aren't among its sources.
 - Only a pair can excuse a missing row. If an export fully covers a row's date, it gets one report for each copy that it has fewer than the export with the most. It's let off at most one for each of its provisional rows that could become that row, or for each entry that the row could become.
+- `unconfirmed_pairs` has exactly the entries that replaced a provisional row whose date isn't fully covered by any export that lists their final row. They're in ascending order, each once.
 - The gaps hold exactly the days that no export fully covers, between the earliest start and the latest end, and each is rightly marked as partly covered or not.
 
 **Where the proofs stop.** They show that each pair matches and is in the window, but not that any pair is made, or that it's the right one. A wrong pair would hide a row, and only tests guard against that. They're for calls that don't panic. They're checked for a sample type of row, and all but the first also for the rows that `columns` reads (proved.stet). They trust your periods and what your `Record` says about each row.
@@ -110,6 +118,7 @@ These are proved of what `join` returns, for any exports and any window. An expo
 | What | How |
 |-|-|
 | There are as many exact pairs as there can be, and then as many loose ones. They have the closest dates, unless that could lose a pair. A final row that's known to have come first isn't used. | Against a search of every possible pairing, with generated exports and windows. Also against a simulated bank whose true history is known. |
+| A purchase that a pair hides isn't lost without a warning. | With a simulated bank that cancels nothing, and downloads that may not overlap, the history is never short by more purchases than it has `unconfirmed_pairs`. |
 | `possible_repeats` | Against its rule on generated exports, and against what really happened when days are cut at either end or both. |
 | Which look-alike is merged with which, which version is shown, the order of the results, that nothing is reported twice, and `:outside_period` | On examples and generated exports. |
 | Reading CSV with `columns` | Generated files, with their columns shuffled and padded, have to give the same entries as the rows that they were written from. |

@@ -72,7 +72,18 @@ pub fn history_of<Row: Record>(
     if may_be_repeat(exports, event) { possible_repeats.push(at) }
   }
 
-  History { entries, gaps, disagreements, possible_repeats, unconfirmed_pairs: [] }
+  unconfirmed_pairs = find_unconfirmed(exports, events)
+  prove if is_sound {
+    rules.lists_unconfirmed_pairs(exports, entries, unconfirmed_pairs)
+  } by {
+    prove every at, entry in entries {
+      rules.is_unconfirmed(exports, entry) == lacks_confirmation(exports, events[at])
+    } by {
+      entry_is_confirmed_like_its_event(exports, events[at], entry, window)
+    }
+  }
+
+  History { entries, gaps, disagreements, possible_repeats, unconfirmed_pairs }
 }
 
 fn put_in_order<Row: Record>(
@@ -177,9 +188,13 @@ fn find_outside_period<Row: Record>(exports: [Export<Row>], events: [Event]) -> 
 fn may_be_repeat<Row: Record>(exports: [Export<Row>], event: Event) -> Bool {
   shown = row_at(exports, event.shown)
   if is_merged_in_doubt(exports, event, shown) { return true }
-  event.is_paired
-    and event.places.first_where(place => row_at(exports, place).is_provisional()) is some(replaced)
-    and is_merged_in_doubt(exports, event, row_at(exports, replaced))
+  replaced_row(exports, event) is some(replaced) and is_merged_in_doubt(exports, event, replaced)
+}
+
+// Returns the provisional row that the event's final one replaced, if there is one.
+fn replaced_row<Row: Record>(exports: [Export<Row>], event: Event) -> read Row? {
+  if not event.is_paired { return none }
+  row_at(exports, try event.places.first_where(place => row_at(exports, place).is_provisional()))
 }
 
 // Whether the event's rows with this row's date may be from parts of that day that don't overlap.
@@ -196,6 +211,37 @@ fn must_nest(parts: [DayPart]) -> Bool {
     or parts.has(:whole)
     or parts.all(part => part is :beginning)
     or parts.all(part => part is :end)
+}
+
+fn find_unconfirmed<Row: Record>(exports: [Export<Row>], events: [Event]) -> List<Size> {
+  claim every nth in 1..result.size { result[nth - 1] < result[nth] }
+  claim every at: Size {
+    result.has(at) == (at < events.size and lacks_confirmation(exports, events[at]))
+  }
+
+  var found = List<Size>()
+  for at, event in events {
+    invariant every nth in 1..found.size { found[nth - 1] < found[nth] }
+    invariant every done: Size {
+      found.has(done) == (done < at and lacks_confirmation(exports, events[done]))
+    }
+
+    if is_unconfirmed_pair(exports, event) { found.push(at) }
+  }
+
+  found
+}
+
+// An export that has all of the provisional row's day would show that row if it were a different
+// thing from the final one. One that lacks some of that day wouldn't.
+fn is_unconfirmed_pair<Row: Record>(exports: [Export<Row>], event: Event) -> Bool {
+  claim result == lacks_confirmation(exports, event)
+
+  replaced = replaced_row(exports, event) else return false
+  not event.places.any(
+    place => not row_at(exports, place).is_provisional()
+      and part_of_day(exports[place.export_index], replaced) is :whole
+  )
 }
 
 fn part_of_day<Row: Record>(given: Export<Row>, row: Row) -> DayPart {

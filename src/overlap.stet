@@ -337,6 +337,14 @@ pub spec fn row_of<Row: Record>(exports: [Export<Row>], place: Place) -> Row {
   exports[place.export_index].rows[place.row_index]
 }
 
+pub spec fn is_provisional_at<Row: Record>(exports: [Export<Row>], place: Place) -> Bool {
+  is_place(exports, place) and row_of(exports, place).is_provisional()
+}
+
+pub spec fn is_final_at<Row: Record>(exports: [Export<Row>], place: Place) -> Bool {
+  is_place(exports, place) and not row_of(exports, place).is_provisional()
+}
+
 pub spec fn are_alike<Row: Record>(exports: [Export<Row>], a: Place, b: Place) -> Bool {
   is_place(exports, a)
     and is_place(exports, b)

@@ -3,6 +3,7 @@
 
 import random
 import stitch { Export, Window }
+import ./arbitrary { Joined }
 import ./samples { Payment, days, download, paid, pending, rows_of }
 
 // Times are hours, such that hour / 24 is the day of the month.
@@ -53,10 +54,20 @@ test "after each download, the history has each purchase once, as the bank now s
     now += 1 + rng.below(5 * 24)
     exports.push(statement(purchases, first_day, now))
 
-    history = stitch.join(exports)
+    run = Joined(exports)
+    history = run.history
     expect counts(rows_of(history)) == counts(statement(purchases, 1, now).rows)
     expect history.disagreements == [] and history.possible_repeats == []
-    expect history.unconfirmed_pairs == []
+
+    // A pair within one day is confirmed by the first download after that day.
+    for at, entry in history.entries {
+      if entry.row.is_pending { continue }
+      if entry.sources.any(
+        source => source.is_provisional and run.row(source).day == entry.row.day
+      ) {
+        expect history.unconfirmed_pairs.has(at) == (entry.row.day == now / 24)
+      }
+    }
   }
 }
 

@@ -157,3 +157,38 @@ proof fn entries_keep_the_rules<Row: Record>(
     }
   }
 }
+
+// What `rules.is_unconfirmed` says of an entry, said of its event.
+spec fn lacks_confirmation<Row: Record>(exports: [Export<Row>], event: Event) -> Bool {
+  event.is_paired
+    and event.places.first_where(place => overlap.is_provisional_at(exports, place))
+      is some(replaced)
+    and every place in event.places {
+      day = overlap.row_of(exports, replaced).date().day_number()
+      not (overlap.is_final_at(exports, place)
+        and fully_covers(exports[place.export_index].period, day))
+    }
+}
+
+proof fn entry_is_confirmed_like_its_event<Row: Record>(
+  exports: [Export<Row>],
+  event: Event,
+  entry: Entry<Row>,
+  window: Window,
+) {
+  require have_distinct_names(exports) and is_one_thing(exports, event, window)
+  require is_entry_of(exports, event, entry)
+
+  claim rules.is_unconfirmed(exports, entry) == lacks_confirmation(exports, event)
+
+  prove every at, source in entry.sources { is_source_of(exports, event.places[at], source) }
+  prove every at, source in entry.sources {
+    rules.source_row(exports, source) == overlap.row_of(exports, event.places[at])
+  }
+
+  prove every at, given in exports {
+    rules.lists_final_row(given, entry) == any place in event.places {
+      place.export_index == at and overlap.is_final_at(exports, place)
+    }
+  }
+}
