@@ -34,6 +34,7 @@ const middle = """
   2026-03-06,Cafe,3.50,posted
   2026-03-10,Bus,2.00,posted
   2026-03-11,Diner,24.00,posted
+  2026-03-20,Cafe,3.50,pending
   """
 
 const late = """
@@ -81,6 +82,11 @@ fn print_history(history: History<Payment>) {
 
   for index in history.possible_repeats {
     Console.print("May have happened more than once: {describe(history.entries[index].row)}")
+  }
+
+  for index in history.unconfirmed_pairs {
+    payment = history.entries[index].row
+    Console.print("May have replaced a different pending payment: {describe(payment)}")
   }
 }
 

@@ -11,8 +11,9 @@ test "the demo keeps both coffees, settles the dinner and questions the hotel" {
     "2026-03-08 Hotel 100.00 (pending) from early[3]",
     "2026-03-10 Bus 2.00 (posted) from middle[2]",
     "2026-03-11 Diner 24.00 (posted) from early[4], middle[3]",
-    "2026-03-27 Cafe 3.50 (posted) from late[0]",
+    "2026-03-27 Cafe 3.50 (posted) from middle[4], late[0]",
     "Not covered: 2026-03-21 to 2026-03-24",
     "Missing from middle: 2026-03-08 Hotel 100.00 (pending)",
+    "May have replaced a different pending payment: 2026-03-27 Cafe 3.50 (posted)",
   ]
 }
