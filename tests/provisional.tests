@@ -1,6 +1,6 @@
-import stitch { Export, History, Period, Window }
+import stitch { Export, Gap, History, Period, Window }
 import time { Date }
-import ./samples { Payment, days, download, missing, paid, pending, rows_of, sources_of }
+import ./samples { Payment, days, download, march, missing, paid, pending, rows_of, sources_of }
 
 // Joins a download from the middle of the 10th with one of the whole month.
 fn joined(earlier: [Payment], later: [Payment], window: Window = Window {}) -> History<Payment> {
@@ -8,6 +8,13 @@ fn joined(earlier: [Payment], later: [Payment], window: Window = Window {}) -> H
     [download("a", days(1, 10, ends_partway: true), earlier), download("b", days(1, 31), later)],
     window,
   )
+}
+
+fn reports_nothing(history: History<Payment>) -> Bool {
+  history.gaps == []
+    and history.disagreements == []
+    and history.possible_repeats == []
+    and history.unconfirmed_pairs == []
 }
 
 test "a final row replaces its provisional form, and neither is reported as missing" {
@@ -133,7 +140,7 @@ test "yesterday's row isn't taken for today's, if it's in an export that ended y
     [download("a", days(1, 7), [paid(7, "cafe")]), download("b", days(8, 9), [pending(8, "cafe")])],
     Window { days_before: 1 },
   )
-  expect sources_of(history) == ["a0", "b0"]
+  expect sources_of(history) == ["a0", "b0"] and reports_nothing(history)
 }
 
 test "a row that's still provisional isn't replaced by one that was final in an older download" {
@@ -165,6 +172,40 @@ test "a final row still replaces a provisional one if it's unclear which was dow
     download("b", second, [pending(8, "cafe")]),
   ])
   expect sources_of(history) == ["a0 b0"]
+}
+
+test "a final row that vanishes is reported, even if neither export ends partway" {
+  (posted, held) = (paid(9, "diner", 5000), pending(9, "diner", 1200))
+  history = stitch.join([download("a", days(1, 10), [posted]), download("b", days(1, 20), [held])])
+  expect rows_of(history) == [posted, held] and history.unconfirmed_pairs == []
+  expect history.disagreements == [missing(0, "b"), missing(1, "a")]
+}
+
+test "an export that's given after another is later than it, unless it ends sooner" {
+  first = download("a", days(1, 20), [paid(9, "cafe")])
+
+  sooner = stitch.join([first, download("b", days(1, 10), [pending(8, "cafe")])])
+  expect rows_of(sooner) == [paid(9, "cafe")] and reports_nothing(sooner)
+
+  later = stitch.join([first, download("b", days(1, 20), [pending(8, "cafe")])])
+  expect sources_of(later) == ["b0", "a0"]
+  expect later.disagreements == [missing(0, "a"), missing(1, "b")]
+}
+
+test "a statement that ends before a provisional row's date doesn't stop it from being replaced" {
+  held = download("a", days(1, 8, ends_partway: true), [pending(8, "cafe")])
+  posted = download("b", days(1, 12), [paid(7, "cafe")])
+  statement = download("c", days(1, 7), [paid(7, "cafe")])
+  window = Window { days_before: 1 }
+
+  history = stitch.join([held, posted, statement], window)
+  expect rows_of(history) == [paid(7, "cafe")] and sources_of(history) == ["a0 b0 c0"]
+  expect reports_nothing(history)
+
+  alone = stitch.join([held, statement], window)
+  expect sources_of(alone) == ["a0 c0"] and alone.disagreements == []
+  expect alone.gaps == [Gap { first: march(8), last: march(8), is_partly_covered: true }]
+  expect alone.unconfirmed_pairs == [0]
 }
 
 data Invoice { day: Int, is_open: Bool }
