@@ -1,7 +1,6 @@
 # Notes
 
 ## Open questions about the spec
-- **May `join` rely on the order of the exports alone?** Pairing only uses it where the periods agree. So a final row in an older export that doesn't end partway can replace a provisional row of a newer one, and isn't reported as missing from it. And with `days_before`, a statement that's downloaded later, but ends before the provisional row's date, stops a true pair. Trusting the order would settle both, but would count rows twice for a caller who gets it wrong.
 - **Should an exact match be broken up to make two loose ones?** It isn't. If a dinner of 30 is tipped up to 40 while another of 40 is pending, those two may be paired, which can leave the 30 as an extra, provisional entry. It's reported if a later export fully covers its date. The alternative pairs more rows, but hides more canceled holds.
 - **Should `columns` be able to tell a charge from a refund?** With `lasting: ["Payee"]`, a pending charge may be replaced by that payee's refund, with no warning. A `Record` of the caller's own can prevent that, as the demo's does. `Layout` would need a new option.
 - **Should other fields decide which look-alike is missing?** Only counts do. If one export has just the tea, a second just the bun and a third both, the first two rows are merged, and the first export is said to lack the tea. Rows from `columns` are only equal in every field if their spaces and their order of columns are the same too, so reformatting a file can also change which one is reported.
@@ -20,6 +19,7 @@
 7. Every day from the first export's start to the last one's end is either fully covered or reported as a gap, and never both.
 8. A program that imports the package has nothing to prove about its rows. So write `claim if`, and never `proved require`, in code that `join` reaches.
 9. An entry is in `unconfirmed_pairs` exactly when it replaced a provisional row, and no export that lists its final row fully covers the provisional row's date. That goes for exact and loose pairs alike.
+10. A final row never replaces a provisional row that's listed by an export later than the first one given that lists the final row. An export is later than another if it's given after it and its last day isn't earlier, whether or not either ends partway.
 
 ## Other rules that a user would notice
 - If a row's other fields differ between exports, it's shown as it is in the export that has the most rows with its date and stable fields. Among equals, that's the one given last.
@@ -27,8 +27,6 @@
 - Within a day, entries are in the order of the exports that they're shown from, and then in that export's own order.
 - Once a provisional row is replaced, its entry has the final row's date, and can only be missing from an export that fully covers that date.
 - A provisional row that's a possible repeat stays one after it's replaced, even if an export fully covers its final date.
-- A final row with an earlier date doesn't replace a provisional row if it's in an export that ended before the provisional row's date.
-- A final row doesn't replace a provisional row that a later download still lists. This goes by the first export that has the final row and `ends_partway`. Another is later if it's given after that one, and its period doesn't end sooner.
 - If a row's lasting fields differ between exports, it's paired by those of the version that would be shown.
 - A provisional row whose date or stable fields change while it's still provisional counts as two rows.
 - A day whose beginning is in one export and whose end is in another is still a partly covered gap, since the two may not meet.

@@ -50,6 +50,10 @@ pub fn join<Row: Record>(exports: [Export<Row>], window: Window = Window {}) -> 
     rules.lists_unconfirmed_pairs(counted, result.entries, result.unconfirmed_pairs)
   }
 
+  claim if succeeds {
+    result.entries.all(entry => rules.replaces_no_later_row(counted, entry))
+  }
+
   distinct = input.without_repeats(exports)
   var events = overlap.find_events(distinct)
   pairing.replace_provisional(distinct, edit events, window)

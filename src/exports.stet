@@ -79,6 +79,12 @@ pub spec fn has_copy<Row: Record>(exports: [Export<Row>], wanted: Export<Row>) -
   any given in exports { given.period == wanted.period and given.rows == wanted.rows }
 }
 
+// An export is later than another if it's given after it, and its last day isn't earlier.
+pub spec fn is_later<Row: Record>(exports: [Export<Row>], at: Int, other: Int) -> Bool {
+  0 <= other < at < exports.size
+    and exports[at].period.last.day_number() >= exports[other].period.last.day_number()
+}
+
 // Claims use this in place of the key that rows are grouped by, so that they don't share its
 // mistakes.
 pub spec fn look_alike<Row: Record>(a: Row, b: Row) -> Bool {

@@ -3,7 +3,9 @@
 
 part proofs/rules
 
-import ./exports { Export, Record, count_like, have_distinct_names, is_largest_count, look_alike }
+import ./exports {
+  Export, Record, count_like, have_distinct_names, is_largest_count, is_later, look_alike,
+}
 import ./history { Disagreement, Entry, History, Source, reports_what_is_missing }
 import ./pairing { Window, may_become }
 import ./period { fully_covers }
@@ -191,6 +193,19 @@ pub spec fn lists_final_row<Row: Record>(given: Export<Row>, entry: Entry<Row>) 
   any source in entry.sources {
     source.export_name == given.name and not source.is_provisional
   }
+}
+
+// Rule 10. No export that's later than the first to list the entry's final row lists it as
+// provisional.
+pub spec fn replaces_no_later_row<Row: Record>(exports: [Export<Row>], entry: Entry<Row>) -> Bool {
+  first = exports.find_where(given => lists_final_row(given, entry)) else return true
+  every at, given in exports {
+    not (is_later(exports, at, first) and lists_provisional_row(given, entry))
+  }
+}
+
+pub spec fn lists_provisional_row<Row: Record>(given: Export<Row>, entry: Entry<Row>) -> Bool {
+  any source in entry.sources { source.export_name == given.name and source.is_provisional }
 }
 
 // Rules 2, 3, 4 and 6 together.

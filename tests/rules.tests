@@ -1,8 +1,8 @@
 // Checks the rules in NOTES.md on arbitrary exports and windows.
 
 import stitch { Disagreement, Entry, Export, Source }
-import ./arbitrary { Drawn, Joined, has_all_of, joined, look_alike, may_become }
-import ./samples { Payment }
+import ./arbitrary { Day, Drawn, Joined, has_all_of, joined, look_alike, may_become }
+import ./samples { Payment, days, download }
 
 fn is_from(entry: Entry<Payment>, name: Str) -> Bool {
   entry.sources.any(source => source.export_name == name)
@@ -78,6 +78,30 @@ test "no provisional row is left beside a final row that's free to replace it" (
         or run.outlasts(left.sources, final.sources)
         or left.sources.any(source => is_from(final, source.export_name))
     }
+  }
+}
+
+test "each provisional row of the latest export is still provisional in the history" (
+  drawn: Drawn,
+) {
+  Joined { exports, history, .. } = joined(drawn)
+  latest = exports.last() else return
+  if exports.any(given => given.period.last > latest.period.last) { return }
+  for waiting in latest.rows.filter(row => row.is_pending) {
+    expect history.entries.count(entry => look_alike(entry.row, waiting))
+      >= latest.rows.count(row => look_alike(row, waiting))
+  }
+}
+
+test "a statement of final rows that were already downloaded adds no entry and removes none" (
+  drawn: Drawn,
+  last_day: Day,
+) {
+  Joined { exports, window, history } = joined(drawn)
+  for given in exports {
+    rows = given.rows.filter(row => not row.is_pending and row.day <= last_day)
+    statement = download("statement", days(1, last_day), rows)
+    expect stitch.join(exports + [statement], window).entries.size == history.entries.size
   }
 }
 
