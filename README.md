@@ -68,7 +68,10 @@ The window is optional. By default a final row may be dated up to 7 days after i
 ## How it decides
 1. An export with the same period and rows as an earlier one is left out.
 2. Rows with the same date and stable fields are counted in each export, provisional and final ones separately. The largest count is how many there were.
-3. Provisional rows are paired with final rows in the window that have the same stable fields. It makes as many pairs as it can, and prefers close dates. The rest are then paired by their lasting fields, and an exact match gives up the closest date if that makes room for another pair. Rows that one export lists side by side are never paired, and nor is a row that's known to have stayed provisional after the other was final.
+3. Provisional rows are paired with final rows in the window that have the same stable fields. It makes as many pairs as it can, and prefers close dates. The rest are then paired by their lasting fields, and an exact match gives up the closest date if that makes room for another pair. Rows that one export lists side by side are never paired.
+4. A final row doesn't replace a provisional row that's listed by an export *later* than the first one given that lists the final row. An export is later than another if it's given after it and its last day isn't earlier, whether or not either ends partway.
+
+**That goes by your order and your periods,** since `join` can't tell when a file was really downloaded. If two exports end on the same day and you give the newer one first, a purchase that became final between them is counted twice. And a newer download that ends sooner isn't later, so an older final row can still replace its provisional one.
 
 Without identifiers, a pair is an inference. If a row's real final form is in no export, a later look-alike may be taken for it, and the history is then one row short. That can happen without any gap, so check `unconfirmed_pairs`.
 
@@ -117,7 +120,7 @@ These are proved of what `join` returns, for any exports and any window. An expo
 
 | What | How |
 |-|-|
-| There are as many exact pairs as there can be, and then as many loose ones. They have the closest dates, unless that could lose a pair. A final row that's known to have come first isn't used. | Against a search of every possible pairing, with generated exports and windows. Also against a simulated bank whose true history is known. |
+| There are as many exact pairs as there can be, and then as many loose ones. They have the closest dates, unless that could lose a pair. | Against a search of every possible pairing, with generated exports and windows. Also against a simulated bank whose true history is known. |
 | A purchase that a pair hides isn't lost without a warning. | With a simulated bank that cancels nothing, and downloads that may not overlap, the history is never short by more purchases than it has `unconfirmed_pairs`. |
 | `possible_repeats` | Against its rule on generated exports, and against what really happened when days are cut at either end or both. |
 | Which look-alike is merged with which, which version is shown, the order of the results, that nothing is reported twice, and `:outside_period` | On examples and generated exports. |

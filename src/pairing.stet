@@ -14,15 +14,8 @@ pub data Window { days_before: u16 = 0, days_after: u16 = 7 }
 
 // Events that pairing can't tell apart. Treating them as one node keeps a thousand look-alikes on
 // each side from needing a million edges.
-data Batch {
-  day: Int,
-  // The earliest day on which an export that lists them could have been downloaded.
-  known_by: Int,
-  // The first of their exports that ends partway, and so says when it was downloaded.
-  first_partway: Size?,
-  export_indexes: List<Size>,
-  event_indexes: List<Int>,
-} where export_indexes.is_sorted()
+data Batch { day: Int, export_indexes: List<Size>, event_indexes: List<Int> }
+  where export_indexes.is_sorted()
 
 // The indexes of two events, or of two batches.
 data Pair { provisional: Int, final: Int }
@@ -233,15 +226,7 @@ fn batches<Row: Record>(exports: [Export<Row>], events: [Event], chosen: [Int]) 
     }
 
     (day, export_indexes) = group.key
-    first_end = export_indexes.map(index => exports[index].period.last.day_number()).min()
-      else panic("an event is in some export")
-    found.push(Batch {
-      day,
-      known_by: max(day, first_end),
-      first_partway: export_indexes.first_where(index => exports[index].period.ends_partway),
-      export_indexes,
-      event_indexes: group.value,
-    })
+    found.push(Batch { day, export_indexes, event_indexes: group.value })
   }
 
   prove if are_distinct { are_disjoint(found) }
@@ -326,21 +311,14 @@ fn possible_links<Row: Record>(
   links
 }
 
-// Two rows are separate things if the final one may have been exported before the provisional one
-// happened, or if the provisional one was still listed once the final one was.
+// Two rows are separate things if the provisional one is in a later export than the first that has
+// the final one, or if an export has both. An export that's given after another but ends sooner
+// isn't later, since it may be an old download.
 fn are_separate<Row: Record>(exports: [Export<Row>], provisional: Batch, final: Batch) -> Bool {
-  final.known_by < provisional.day
-    or is_listed_after(exports, provisional, final)
-    or provisional.exports_from(final.export_indexes[0])
-      .any(index => final.export_indexes.has(index))
-}
-
-// An export is only taken to be later if both its position and its period say so, as either alone
-// could be a caller's slip.
-fn is_listed_after<Row: Record>(exports: [Export<Row>], provisional: Batch, final: Batch) -> Bool {
-  first = final.first_partway else return false
-  provisional.exports_from(first + 1)
-    .any(index => exports[index].period.last >= exports[first].period.last)
+  first = final.export_indexes[0]
+  first_end = exports[first].period.last
+  provisional.exports_from(first)
+    .any(index => exports[index].period.last >= first_end or final.export_indexes.has(index))
 }
 
 // Skips the batch's earlier exports, of which there may be thousands, and it's asked for every

@@ -61,10 +61,9 @@ pub fn Joined.export_of(self, source: Source) -> read Export<Payment> {
 
 pub fn Joined.row(self, source: Source) -> Payment { @export_of(source).rows[source.row_index] }
 
-// Whether the provisional row is in a later download than the first that has the final one.
+// Whether the provisional row is in a later export than the first that has the final one.
 pub fn Joined.outlasts(self, provisional: [Source], final: [Source]) -> Bool {
-  first = @exports.find_where(given => given.period.ends_partway and is_among(final, given))
-    else return false
+  first = @exports.find_where(given => is_among(final, given)) else return false
   @exports[first + 1..].any(
     later => is_among(provisional, later) and later.period.last >= @exports[first].period.last
   )

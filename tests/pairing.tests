@@ -36,11 +36,8 @@ fn can_pair(run: Joined, provisional: Form, final: Form, must_be_exact: Bool) ->
   if must_be_exact and provisional.row.cents != final.row.cents { return false }
   are_side_by_side =
     provisional.sources.any(a => final.sources.any(b => a.export_name == b.export_name))
-  came_first = final.row.day < provisional.row.day
-    and final.sources.any(source => run.export_of(source).period.last.day < provisional.row.day)
   may_become(provisional.row, final.row, run.window)
     and not are_side_by_side
-    and not came_first
     and not run.outlasts(provisional.sources, final.sources)
 }
 

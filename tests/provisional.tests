@@ -162,16 +162,20 @@ test "a final row that vanishes is reported, even if a later download has a prov
   expect sources_of(history) == ["b0", "a0"] and history.disagreements == [missing(1, "b")]
 }
 
-test "a final row still replaces a provisional one if it's unclear which was downloaded first" {
-  (first, second) = each(
-    (days(1, 15, ends_partway: true), days(1, 10, ends_partway: true)),
-    (days(1, 9), days(1, 10, ends_partway: true)),
-  )
+test "a final row still replaces a provisional one in a download that's given next but ends sooner" {
   history = stitch.join([
-    download("a", first, [paid(8, "cafe")]),
-    download("b", second, [pending(8, "cafe")]),
+    download("a", days(1, 15, ends_partway: true), [paid(8, "cafe")]),
+    download("b", days(1, 10, ends_partway: true), [pending(8, "cafe")]),
   ])
   expect sources_of(history) == ["a0 b0"]
+}
+
+test "ending partway plays no part in which export is later" {
+  history = stitch.join([
+    download("a", days(1, 9, ends_partway: each(false, true)), [paid(8, "cafe")]),
+    download("b", days(1, each(9, 10), ends_partway: each(false, true)), [pending(8, "cafe")]),
+  ])
+  expect sources_of(history) == ["a0", "b0"]
 }
 
 test "a final row that vanishes is reported, even if neither export ends partway" {

@@ -70,12 +70,7 @@ test "no provisional row is left beside a final row that's free to replace it" (
   entries = history.entries
   for final in entries.filter(entry => not entry.sources.any(source => source.is_provisional)) {
     for left in entries.filter(entry => may_become(entry.row, final.row, window)) {
-      came_first = final.row.day < left.row.day
-        and exports.any(
-          given => is_from(final, given.name) and given.period.last.day < left.row.day
-        )
-      expect came_first
-        or run.outlasts(left.sources, final.sources)
+      expect run.outlasts(left.sources, final.sources)
         or left.sources.any(source => is_from(final, source.export_name))
     }
   }
