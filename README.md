@@ -107,12 +107,13 @@ These are proved of what `join` returns, for any exports and any window. An expo
 - Each row of each export is a source of exactly one entry, and each source is a real row. No entry has two rows of one export.
 - The overlap is counted once. A final row appears as often as in the export that has it most often. So does a provisional row, if you include the entries that replaced it.
 - An entry shows one of its sources, and the others look like that one, apart from at most one provisional row that it replaced, which several exports may list. The entry is then final, is within the window, and has that row's stable or lasting fields.
+- A final row never replaces a provisional row that's listed by an export later than the first one given that lists the final row.
 - An entry is reported as missing from exactly the exports that fully cover its date and aren't among its sources.
 - Only a pair can excuse a missing row. If an export fully covers a row's date, it gets one report for each copy that it has fewer than the export with the most. It's let off at most one for each of its provisional rows that could become that row, or for each entry that the row could become.
 - `unconfirmed_pairs` has exactly the entries that replaced a provisional row whose date isn't fully covered by any export that lists their final row. They're in ascending order, each once.
 - The gaps hold exactly the days that no export fully covers, between the earliest start and the latest end, and each is rightly marked as partly covered or not.
 
-**Where the proofs stop.** They show that each pair matches and is in the window, but not that any pair is made, or that it's the right one. A wrong pair would hide a row, and only tests guard against that. They're for calls that don't panic. They're checked for a sample type of row, and all but the first also for the rows that `columns` reads (proved.stet). They trust your periods and what your `Record` says about each row.
+**Where the proofs stop.** They show that each pair matches, is in the window and is in that order, but not that any pair is made, or that it's the right one. A wrong pair could hide a row without being in `unconfirmed_pairs`, and only tests guard against that. Where rows look alike, the exports that list an entry are taken to be its sources. They're for calls that don't panic. They're checked for a sample type of row, and all but the first also for the rows that `columns` reads (proved.stet). They trust your periods and what your `Record` says about each row.
 
 **Also checked on every call,** whatever the type of row: once rows are merged and paired, each is in exactly one group, and no group has two rows of one export. A bug there would panic. Making the entries from those groups is proved, and isn't checked again.
 
@@ -121,6 +122,7 @@ These are proved of what `join` returns, for any exports and any window. An expo
 | What | How |
 |-|-|
 | There are as many exact pairs as there can be, and then as many loose ones. They have the closest dates, unless that could lose a pair. | Against a search of every possible pairing, with generated exports and windows. Also against a simulated bank whose true history is known. |
+| Adding a statement of final rows that an earlier export has doesn't change the number of entries. | On generated exports and windows. |
 | A purchase that a pair hides isn't lost without a warning. | With a simulated bank that cancels nothing, and downloads that may not overlap, the history is never short by more purchases than it has `unconfirmed_pairs`. |
 | `possible_repeats` | Against its rule on generated exports, and against what really happened when days are cut at either end or both. |
 | Which look-alike is merged with which, which version is shown, the order of the results, that nothing is reported twice, and `:outside_period` | On examples and generated exports. |

@@ -55,6 +55,10 @@ pub fn history_of<Row: Record>(
   spec is_sound = have_distinct_names(exports) and are_events_of(exports, old events, window)
 
   claim if is_sound { rules.are_kept(exports, result.entries, window) }
+  claim if is_sound {
+    rules.lists_unconfirmed_pairs(exports, result.entries, result.unconfirmed_pairs)
+  }
+
   claim reports_what_is_missing(result, exports)
   claim are_gaps_of(result.gaps, exports.map(given => given.period))
 
@@ -73,16 +77,6 @@ pub fn history_of<Row: Record>(
   }
 
   unconfirmed_pairs = find_unconfirmed(exports, events)
-  prove if is_sound {
-    rules.lists_unconfirmed_pairs(exports, entries, unconfirmed_pairs)
-  } by {
-    prove every at, entry in entries {
-      rules.is_unconfirmed(exports, entry) == lacks_confirmation(exports, events[at])
-    } by {
-      entry_is_confirmed_like_its_event(exports, events[at], entry, window)
-    }
-  }
-
   History { entries, gaps, disagreements, possible_repeats, unconfirmed_pairs }
 }
 

@@ -3,10 +3,10 @@
 part set_aside, proofs/pairing
 
 import graph
-import ./exports { Export, Record, look_alike }
+import ./exports { Export, Record, is_later, look_alike }
 import ./overlap {
-  Event, Place, are_alike, events_like, events_with, is_place, is_plain, is_well_formed, lists,
-  row_at, row_of,
+  Event, Place, are_alike, events_like, events_with, is_final_at, is_place, is_plain,
+  is_well_formed, lists, row_at, row_of,
 }
 
 // How far a final row's date may be from that of the provisional row that it replaces.
@@ -246,7 +246,7 @@ fn pair_batches<Row: Record>(
 
   claim if is_sound { share_no_event(result) }
   claim if are_in_order(finals) {
-    every pair in result { is_from_a_link(provisionals, finals, pair, window) }
+    every pair in result { is_from_a_link(exports, provisionals, finals, pair, window) }
   }
 
   links = possible_links(exports, provisionals, finals, window)
@@ -258,7 +258,7 @@ fn pair_batches<Row: Record>(
   for at, link in links {
     invariant if is_sound { share_no_event(pairs) }
     invariant if are_in_order(finals) {
-      every pair in pairs { is_from_a_link(provisionals, finals, pair, window) }
+      every pair in pairs { is_from_a_link(exports, provisionals, finals, pair, window) }
     }
 
     invariant if is_sound {
@@ -290,13 +290,13 @@ fn possible_links<Row: Record>(
   window: Window,
 ) -> List<Pair> {
   claim if are_in_order(finals) {
-    every link in result { is_link(provisionals, finals, link, window) }
+    every link in result { is_link(exports, provisionals, finals, link, window) }
   }
 
   var links = List<Pair>()
   for provisional, batch in provisionals {
     invariant if are_in_order(finals) {
-      every link in links { is_link(provisionals, finals, link, window) }
+      every link in links { is_link(exports, provisionals, finals, link, window) }
     }
 
     earliest = batch.day - window.days_before
@@ -391,7 +391,7 @@ spec fn Window.allows(self, provisional_day: Int, final_day: Int) -> Bool {
 }
 
 // Whether each of an event's rows looks like the one that's shown, or like a single provisional row
-// that may become it.
+// that may become it and that no later export lists.
 pub spec fn is_one_thing<Row: Record>(
   exports: [Export<Row>],
   event: Event,
@@ -400,6 +400,22 @@ pub spec fn is_one_thing<Row: Record>(
   if not event.is_paired { return is_plain(exports, event) }
   is_well_formed(event)
     and any replaced in event.places { replaces(exports, event, replaced, window) }
+    and any first in event.places { stays_final_from(exports, event, first) }
+}
+
+// Whether this is the first of the event's final rows, and no later export has a provisional one.
+pub spec fn stays_final_from<Row: Record>(
+  exports: [Export<Row>],
+  event: Event,
+  first: Place,
+) -> Bool {
+  is_final_at(exports, first) and every place in event.places {
+    if is_final_at(exports, place) {
+      first.export_index <= place.export_index
+    } else {
+      not is_later(exports, place.export_index, first.export_index)
+    }
+  }
 }
 
 pub spec fn replaces<Row: Record>(

@@ -208,7 +208,7 @@ pub spec fn lists_provisional_row<Row: Record>(given: Export<Row>, entry: Entry<
   any source in entry.sources { source.export_name == given.name and source.is_provisional }
 }
 
-// Rules 2, 3, 4 and 6 together.
+// Rules 2, 3, 4, 6 and 10 together.
 pub spec fn are_kept<Row: Record>(
   exports: [Export<Row>],
   entries: [Entry<Row>],
@@ -217,6 +217,8 @@ pub spec fn are_kept<Row: Record>(
   keeps_each_row(exports, entries)
     and counts_overlap_once(exports, entries)
     and every entry in entries {
-      keeps_twins_apart(entry) and merges_only_matches(exports, entry, window)
+      keeps_twins_apart(entry)
+        and merges_only_matches(exports, entry, window)
+        and replaces_no_later_row(exports, entry)
     }
 }

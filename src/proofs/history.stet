@@ -100,11 +100,25 @@ proof fn entry_keeps_the_rules<Row: Record>(
   claim rules.has_true_sources(exports, entry)
   claim rules.keeps_twins_apart(entry)
   claim rules.merges_only_matches(exports, entry, window)
+  claim rules.replaces_no_later_row(exports, entry)
+  claim rules.is_unconfirmed(exports, entry) == lacks_confirmation(exports, event)
   claim has_rows_of(exports, event, entry)
 
   prove every at, source in entry.sources { is_source_of(exports, event.places[at], source) }
   prove every at, source in entry.sources {
     rules.source_row(exports, source) == overlap.row_of(exports, event.places[at])
+  }
+
+  prove every at, given in exports {
+    rules.lists_final_row(given, entry) == any place in event.places {
+      place.export_index == at and overlap.is_final_at(exports, place)
+    }
+  }
+
+  prove every at, given in exports {
+    rules.lists_provisional_row(given, entry) == any place in event.places {
+      place.export_index == at and overlap.is_provisional_at(exports, place)
+    }
   }
 
   prove every place in event.places {
@@ -126,11 +140,16 @@ proof fn entries_keep_the_rules<Row: Record>(
     and every at, entry in entries { is_entry_of(exports, events[at], entry) }
 
   claim rules.are_kept(exports, entries, window)
+  claim every at, entry in entries {
+    rules.is_unconfirmed(exports, entry) == lacks_confirmation(exports, events[at])
+  }
 
   prove every at, entry in entries {
     rules.has_true_sources(exports, entry)
       and rules.keeps_twins_apart(entry)
       and rules.merges_only_matches(exports, entry, window)
+      and rules.replaces_no_later_row(exports, entry)
+      and rules.is_unconfirmed(exports, entry) == lacks_confirmation(exports, events[at])
       and has_rows_of(exports, events[at], entry)
   } by {
     entry_keeps_the_rules(exports, events[at], entry, window)
@@ -168,27 +187,4 @@ spec fn lacks_confirmation<Row: Record>(exports: [Export<Row>], event: Event) ->
       not (overlap.is_final_at(exports, place)
         and fully_covers(exports[place.export_index].period, day))
     }
-}
-
-proof fn entry_is_confirmed_like_its_event<Row: Record>(
-  exports: [Export<Row>],
-  event: Event,
-  entry: Entry<Row>,
-  window: Window,
-) {
-  require have_distinct_names(exports) and is_one_thing(exports, event, window)
-  require is_entry_of(exports, event, entry)
-
-  claim rules.is_unconfirmed(exports, entry) == lacks_confirmation(exports, event)
-
-  prove every at, source in entry.sources { is_source_of(exports, event.places[at], source) }
-  prove every at, source in entry.sources {
-    rules.source_row(exports, source) == overlap.row_of(exports, event.places[at])
-  }
-
-  prove every at, given in exports {
-    rules.lists_final_row(given, entry) == any place in event.places {
-      place.export_index == at and overlap.is_final_at(exports, place)
-    }
-  }
 }

@@ -50,6 +50,16 @@ spec fn share_no_export(a: Event, b: Event) -> Bool {
   }
 }
 
+// Whether none of the provisional event's exports is later than the final one's first.
+spec fn may_precede<Row: Record>(exports: [Export<Row>], provisional: Event, final: Event) -> Bool {
+  any first in final.places {
+    (every place in final.places { first.export_index <= place.export_index })
+      and every place in provisional.places {
+        not is_later(exports, place.export_index, first.export_index)
+      }
+  }
+}
+
 spec fn are_near_and_apart<Row: Record>(
   exports: [Export<Row>],
   events: [Event],
@@ -60,6 +70,7 @@ spec fn are_near_and_apart<Row: Record>(
     and shown_row(exports, events, pair.final) is some(final)
     and window.allows(provisional.date().day_number(), final.date().day_number())
     and share_no_export(events[pair.provisional], events[pair.final])
+    and may_precede(exports, events[pair.provisional], events[pair.final])
 }
 
 spec fn is_pair<Row: Record>(
@@ -85,6 +96,7 @@ spec fn can_pair<Row: Record>(
     and is_place(exports, final.shown)
     and may_become(row_of(exports, provisional.shown), row_of(exports, final.shown), window)
     and share_no_export(provisional, final)
+    and may_precede(exports, provisional, final)
 }
 
 spec fn share_no_event(pairs: [Pair]) -> Bool {
@@ -102,6 +114,8 @@ spec fn belongs<Row: Record>(
   shown_row(exports, events, at) is some(row)
     and row.date().day_number() == day
     and every place in events[at].places { export_indexes.has(place.export_index) }
+    and (export_indexes.size == 0
+      or any first in events[at].places { first.export_index == export_indexes[0] })
 }
 
 spec fn are_disjoint(batches: [Batch]) -> Bool {
@@ -126,23 +140,43 @@ spec fn is_used(batches: [Batch], used: [Int], event_index: Int) -> Bool {
   }
 }
 
-spec fn can_link(provisional: Batch, final: Batch, window: Window) -> Bool {
+spec fn can_link<Row: Record>(
+  exports: [Export<Row>],
+  provisional: Batch,
+  final: Batch,
+  window: Window,
+) -> Bool {
   window.allows(provisional.day, final.day)
-    and every index in provisional.export_indexes { not final.export_indexes.has(index) }
+    and final.export_indexes.size > 0
+    and every index in provisional.export_indexes {
+      not final.export_indexes.has(index) and not is_later(exports, index, final.export_indexes[0])
+    }
 }
 
-spec fn is_link(provisionals: [Batch], finals: [Batch], link: Pair, window: Window) -> Bool {
+spec fn is_link<Row: Record>(
+  exports: [Export<Row>],
+  provisionals: [Batch],
+  finals: [Batch],
+  link: Pair,
+  window: Window,
+) -> Bool {
   0 <= link.provisional < provisionals.size
     and 0 <= link.final < finals.size
-    and can_link(provisionals[link.provisional], finals[link.final], window)
+    and can_link(exports, provisionals[link.provisional], finals[link.final], window)
 }
 
-spec fn is_from_a_link(provisionals: [Batch], finals: [Batch], pair: Pair, window: Window) -> Bool {
+spec fn is_from_a_link<Row: Record>(
+  exports: [Export<Row>],
+  provisionals: [Batch],
+  finals: [Batch],
+  pair: Pair,
+  window: Window,
+) -> Bool {
   any provisional in provisionals {
     any final in finals {
       provisional.event_indexes.has(pair.provisional)
         and final.event_indexes.has(pair.final)
-        and can_link(provisional, final, window)
+        and can_link(exports, provisional, final, window)
     }
   }
 }
