@@ -16,6 +16,9 @@ pub data Layout {
   // If stable columns may change when a row becomes final, these are the ones that last. A row
   // with nothing in any of them is only paired by its stable columns.
   lasting: List<Text>? = none,
+  // Rows are only paired by their lasting columns if their cells in this column are both blank,
+  // both negative or both neither. Name the amount, so that a refund can't replace a charge.
+  same_sign: Text? = none,
   read_date: fn(Str) -> Date? = read_iso_date,
 }
 

@@ -45,7 +45,7 @@ pub fn rows_of(history: History<Payment>) -> List<Payment> {
 }
 
 // Each entry's sources, where "a0 b2" means row 0 of export a and row 2 of export b.
-pub fn sources_of(history: History<Payment>) -> List<Text> {
+pub fn sources_of<Row: stitch.Record>(history: History<Row>) -> List<Text> {
   history.entries.map(entry => entry.sources.map(s => "{s.export_name}{s.row_index}").join(" "))
 }
 

@@ -1,0 +1,60 @@
+// A layout's `same_sign` keeps a refund from replacing a charge.
+
+import stitch { Export, History }
+import ../columns { Layout, LayoutError, Marker }
+import ./samples { days, missing, sources_of }
+
+fn bank() -> Layout {
+  Layout {
+    date: "Date",
+    stable: ["Payee", "Amount"],
+    provisional: Marker { column: "Status", value: "Pending" },
+    lasting: ["Payee"],
+    same_sign: "Amount",
+  }
+}
+
+const header = "Date,Payee,Amount,Status\n"
+
+// Joins a file that has one pending amount with a later one that has one posted amount.
+fn joined(
+  pending: Str,
+  posted: Str,
+  payee: Str = "Diner",
+  layout: Layout = bank(),
+) -> History<columns.Row> {
+  earlier = columns.read_csv("{header}2026-03-09,{payee},{pending},Pending", layout)
+  later = columns.read_csv("{header}2026-03-11,{payee},{posted},Posted", layout)
+  stitch.join([
+    Export { name: "a", period: days(1, 10), rows: earlier },
+    Export { name: "b", period: days(1, 20), rows: later },
+  ])
+}
+
+test "a pending charge isn't replaced by a refund, or by a row with no amount" {
+  history = joined("20.00", each("-15.00", "15.00-", "(15.00)", ""))
+  expect sources_of(history) == ["a0", "b0"] and history.disagreements == [missing(0, "b")]
+}
+
+test "an amount may change if it keeps its sign" {
+  expect sources_of(joined("20.00", "24.00")) == ["a0 b0"]
+  expect sources_of(joined("-20.00", "(24.00)")) == ["a0 b0"]
+}
+
+test "the sign alone doesn't pair two rows" {
+  expect joined("20.00", "24.00", payee: "").entries.size == 2
+
+  layout = Layout { ..bank(), lasting: each<List<Text>?>(none, []) }
+  expect joined("20.00", "24.00", layout: layout).entries.size == 2
+}
+
+test "a file without the sign's column is refused, even if there are no lasting columns" {
+  layout = Layout { ..bank(), same_sign: "Amt", lasting: each(bank().lasting, none) }
+  row = each("", "2026-03-09,Diner,20.00,Pending", "2026-03-11,Diner,24.00,Posted")
+  _ = columns.read_csv("{header}{row}", layout) catch LayoutError(problem) {
+    expect "{problem}" == "there's no column called Amt"
+    return
+  }
+
+  panic("the file was accepted")
+}
