@@ -58,3 +58,26 @@ test "a file without the sign's column is refused, even if there are no lasting 
 
   panic("the file was accepted")
 }
+
+// Cells of each kind: blank, negative, and anything else.
+const kinds: List<List<Text>> = [
+  ["", "  "],
+  ["-1.00", " 2.00- ", "−3.00", "€4.00−", "(5.00)", "$ (6.00", "-"],
+  ["7.00", "+8.00", "0", "9.00 CR", "10.00)", "€11.00", "\u{2013}12.00"],
+]
+
+test "with the option, rows are paired just if their cells are of one kind, and without it always" {
+  (pending_kind, posted_kind) = (each(0..3), each(0..3))
+  for pending in kinds[pending_kind] {
+    for posted in kinds[posted_kind] {
+      expect joined(pending, posted).entries.size == if pending_kind == posted_kind { 1 } else { 2 }
+      expect joined(pending, posted, layout: Layout { ..bank(), same_sign: none }).entries.size == 1
+    }
+  }
+}
+
+test "an exact match ignores the sign" {
+  layout = Layout { ..bank(), stable: ["Payee"], same_sign: " Amount " }
+  history = joined(kinds[each(0..3)][0], kinds[each(0..3)][0], layout: layout)
+  expect sources_of(history) == ["a0 b0"]
+}
