@@ -2,7 +2,6 @@
 
 ## Open questions about the spec
 - **Should an exact match be broken up to make two loose ones?** It isn't. If a dinner of 30 is tipped up to 40 while another of 40 is pending, those two may be paired, which can leave the 30 as an extra, provisional entry. It's reported if a later export fully covers its date. The alternative pairs more rows, but hides more canceled holds.
-- **Should `columns` be able to tell a charge from a refund?** With `lasting: ["Payee"]`, a pending charge may be replaced by that payee's refund, with no warning. A `Record` of the caller's own can prevent that, as the demo's does. `Layout` would need a new option.
 - **Should other fields decide which look-alike is missing?** Only counts do. If one export has just the tea, a second just the bun and a third both, the first two rows are merged, and the first export is said to lack the tea. Rows from `columns` are only equal in every field if their spaces and their order of columns are the same too, so reformatting a file can also change which one is reported.
 - **One export stops partway through a day, another starts partway through it, and both list the same row. Is that one row or two?** Nothing in the exports can tell. The history has one, and lists it in `possible_repeats`.
 - **Does a disputed row stay in the history?** It does, even if it's a provisional row that vanished without a final form, such as a canceled hold. The disagreement points to it, and the caller may drop it.
@@ -32,4 +31,5 @@
 - A day whose beginning is in one export and whose end is in another is still a partly covered gap, since the two may not meet.
 - Rows outside an export's period don't add to what it covers.
 - `columns` pairs a row by its lasting columns only if at least one of them isn't blank. So an empty list of them is the same as none.
+- `columns` refuses a file that lacks the `same_sign` column, even if the layout has no lasting columns.
 - `columns` ignores spaces around column names and around the cells that the layout names, but not case. A file that differs from another in spaces is still a different export. It refuses a whole file for one bad date, one row with too many or too few cells, one named column that isn't there, or two columns with the same name.

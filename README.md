@@ -91,13 +91,16 @@ test "rows are read by the names of their columns" {
     stable: ["Payee", "Amount"],
     provisional: Marker { column: "Status", value: "Pending" },
     lasting: ["Payee"],
+    same_sign: "Amount",
   }
 
   rows = columns.read_csv("Date,Payee,Amount,Status\n2026-03-09,Diner,20.00,Pending\n", layout)
   expect rows[0].is_provisional and rows[0].get("Amount") == "20.00"
 }
 ```
-Cells are compared as text, so 3.5 and 3.50 differ. With only the payee as a lasting column, a refund can be taken for a pending charge, so add a column that tells them apart if there is one. For dates in another format, set the layout's `read_date` to a function of your own.
+Cells are compared as text, so 3.5 and 3.50 differ. For dates in another format, set the layout's `read_date` to a function of your own.
+
+`same_sign` is optional, and keeps a refund from replacing a pending charge. Rows are then paired by their lasting columns only if their cells in that column are of the same kind: blank, negative (holding `-`, `−` or `(` anywhere), or anything else. **Marks such as CR aren't read.** Exact matches ignore the option, and it never pairs rows whose lasting columns are all blank.
 
 ## What's proved
 These are proved of what `join` returns, for any exports and any window. An export that repeats an earlier one isn't counted. Rows *look alike* if they have the same date and stable fields, and are both final or both provisional.
@@ -127,5 +130,6 @@ These are proved of what `join` returns, for any exports and any window. An expo
 | `possible_repeats` | Against its rule on generated exports, and against what really happened when days are cut at either end or both. |
 | Which look-alike is merged with which, which version is shown, the order of the results, that nothing is reported twice, and `:outside_period` | On examples and generated exports. |
 | Reading CSV with `columns` | Generated files, with their columns shuffled and padded, have to give the same entries as the rows that they were written from. |
+| `same_sign` | On every two of a list of cells of each kind, with the option and without it. |
 | Speed | test/large.stet joins a million rows, which takes about a second or less. Rows that have lasting fields can take three times as long, and aren't in that script. |
 | A program can import this without proving anything about its rows | test/importer.sh proves one whose `Record` may panic. |

@@ -74,6 +74,7 @@ pub fn read_csv(text: Str, layout: Layout, separator: csv.Separator = ',') -> Li
   date_at = position(header, layout.date)
   stable_at = layout.stable.map(name => position(header, name))
   lasting_at = (layout.lasting else []).map(name => position(header, name))
+  sign_at = layout.same_sign.map(name => position(header, name))
   marker =
     layout.provisional.map(given => (position(header, given.column), copy given.value.trim()))
 
@@ -88,7 +89,7 @@ pub fn read_csv(text: Str, layout: Layout, separator: csv.Separator = ',') -> Li
       date,
       is_provisional: marker is some((at, value)) and cells[at].trim() == value,
       stable: trimmed_cells(cells, stable_at),
-      lasting: unless_blank(trimmed_cells(cells, lasting_at)),
+      lasting: lasting_of(cells, lasting_at, sign_at),
     })
   }
 
@@ -103,7 +104,20 @@ fn trimmed_cells(cells: [Text], positions: [Int]) -> List<Text> {
   positions.map(at => copy cells[at].trim())
 }
 
-// Blank cells are equal, but that's no sign that two rows are the same thing.
-fn unless_blank(take cells: List<Text>) -> List<Text>? {
-  if cells.all(cell => cell.is_empty()) { none } else { cells }
+// Returns what two rows have to share to be paired loosely: their lasting cells, and any sign.
+fn lasting_of(cells: [Text], lasting_at: [Int], sign_at: Int?) -> List<Text>? {
+  var lasting = trimmed_cells(cells, lasting_at)
+
+  // Blank cells are equal, but that doesn't suggest that two rows are the same thing.
+  if lasting.all(cell => cell.is_empty()) { return none }
+  if sign_at is some(at) { lasting.push(sign_of(cells[at]).name) }
+  lasting
+}
+
+type Sign = blank | negative | other
+
+// The second of the marks is Unicode's minus sign.
+fn sign_of(cell: Str) -> Sign {
+  if cell.is_blank() { return :blank }
+  if ["-", "\u{2212}", "("].any(mark => cell.contains(mark)) { :negative } else { :other }
 }
