@@ -1,12 +1,7 @@
 # Notes
 
 ## Open questions about the spec
-- **Should an exact match be broken up to make two loose ones?** It isn't. If a dinner of 30 is tipped up to 40 while another of 40 is pending, those two may be paired, which can leave the 30 as an extra, provisional entry. It's reported if a later export fully covers its date. The alternative pairs more rows, but hides more canceled holds.
-- **Should other fields decide which look-alike is missing?** Only counts do. If one export has just the tea, a second just the bun and a third both, the first two rows are merged, and the first export is said to lack the tea. Rows from `columns` are only equal in every field if their spaces and their order of columns are the same too, so reformatting a file can also change which one is reported.
-- **One export stops partway through a day, another starts partway through it, and both list the same row. Is that one row or two?** Nothing in the exports can tell. The history has one, and lists it in `possible_repeats`.
-- **Does a disputed row stay in the history?** It does, even if it's a provisional row that vanished without a final form, such as a canceled hold. The disagreement points to it, and the caller may drop it.
-- **What is "the same export"?** One with the same period and the same rows in the same order, whatever its name. Its first name is the one that's reported. So two different slices from the middle of one day count as one export if they list the very same rows, and nothing is put in `possible_repeats`.
-- **May a provisional row be replaced by a final row of its own export?** No. An export that lists both is taken to say that two things happened.
+- **Should a provisional row be safe from a final row if it's later than *any* export that lists that row?** Rule 10 only looks at the first one given. Say that a (1st to 20th) and b (1st to 10th) both list a posted coffee, and then c (1st to 15th) lists a pending one. c is later than b but not than a, so the two are paired, and nothing is reported. The owner's "a posted row never swallows a row that a later export lists as pending" could be read as forbidding that. But then adding a statement such as b could count a purchase twice.
 
 ## Rules that must always hold
 1. Adding the same export twice changes nothing.
@@ -21,6 +16,12 @@
 10. A final row never replaces a provisional row that's listed by an export later than the first one given that lists the final row. An export is later than another if it's given after it and its last day isn't earlier, whether or not either ends partway.
 
 ## Other rules that a user would notice
+- Two exports are the same if they have the same period and the same rows in the same order, whatever their names. The first one's name and position are the ones that count. So two different slices from the middle of one day count as one export if they list the very same rows, and nothing is put in `possible_repeats`.
+- If one export stops partway through a day, another starts partway through it, and both list the same row, the history has it once, and lists it in `possible_repeats`.
+- A disputed row stays in the history, even if it's a provisional row that vanished without a final form, such as a canceled hold.
+- A provisional row is never replaced by a final row of its own export. An export that lists both says that two things happened.
+- An exact match isn't broken up to make two loose ones. If a dinner of 30 is tipped up to 40 while another of 40 is pending, those two may be paired, which can leave the 30 as an extra, provisional entry. It's reported if a later export fully covers its date.
+- Counts alone decide which look-alike is missing. If one export has just the tea, a second just the bun and a third both, the first two rows are merged, and the first export is said to lack the tea. Rows from `columns` are only equal in every field if their spaces and their order of columns are the same too, so reformatting a file can change which one is reported.
 - If a row's other fields differ between exports, it's shown as it is in the export that has the most rows with its date and stable fields. Among equals, that's the one given last.
 - Among rows with the same date and stable fields, those that are equal in every field are merged with each other where they can be, and the rest in order. Exports are lined up one at a time, from the one with the fewest such rows, and each has a row merged with every row so far. So fields that are neither stable nor lasting never change how many entries there are.
 - Within a day, entries are in the order of the exports that they're shown from, and then in that export's own order.

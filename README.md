@@ -61,14 +61,14 @@ The window is optional. By default a final row may be dated up to 7 days after i
 |-|-|
 | `entries` | The rows, in order of date. Each has its `sources`: an `export_name`, a `row_index` from 0, and whether that row `is_provisional`. |
 | `gaps` | The runs of days that no export fully covers, from the earliest period's start to the latest one's end. Each says whether it `is_partly_covered`. |
-| `disagreements` | An `entry_index`, an `export_name` and a `kind`. It's `:missing` if the export fully covers the entry's date and lists it in no form, and `:outside_period` if the export lists it on a date outside its own period. The entry stays in the history. |
+| `disagreements` | An `entry_index`, an `export_name` and a `kind`. It's `:missing` if the export fully covers the entry's date and lists it in no form, and `:outside_period` if the export lists it on a date outside its own period. The entry stays in the history. Among rows with the same date and stable fields, counts alone decide which is missing, so the report may name a twin of the missing row. |
 | `possible_repeats` | The indexes of entries that may each be several rows, because they were merged from different parts of a day that no export fully covers. A download of the whole day settles it. |
 | `unconfirmed_pairs` | The indexes, in ascending order, of entries that may each hide a row. Each replaced a provisional row, and no export that lists its final row fully covers the provisional row's date. |
 
 ## How it decides
 1. An export with the same period and rows as an earlier one is left out.
 2. Rows with the same date and stable fields are counted in each export, provisional and final ones separately. The largest count is how many there were.
-3. Provisional rows are paired with final rows in the window that have the same stable fields. It makes as many pairs as it can, and prefers close dates. The rest are then paired by their lasting fields, and an exact match gives up the closest date if that makes room for another pair. Rows that one export lists side by side are never paired.
+3. Provisional rows are paired with final rows in the window that have the same stable fields. It makes as many pairs as it can, and prefers close dates. The rest are then paired by their lasting fields, and an exact match gives up the closest date if that makes room for another pair. It's never broken up for two loose ones. Rows that one export lists side by side are never paired.
 4. A final row doesn't replace a provisional row that's listed by an export *later* than the first one given that lists the final row. An export is later than another if it's given after it and its last day isn't earlier, whether or not either ends partway.
 
 **That goes by your order and your periods,** since `join` can't tell when a file was really downloaded. If two exports end on the same day and you give the newer one first, a purchase that became final between them is counted twice. And a newer download that ends sooner isn't later, so an older final row can still replace its provisional one.
@@ -76,6 +76,7 @@ The window is optional. By default a final row may be dated up to 7 days after i
 Without identifiers, a pair is an inference. If a row's real final form is in no export, a later look-alike may be taken for it, and the history is then one row short. That can happen without any gap, so check `unconfirmed_pairs`.
 
 - **To settle one, add a single download that fully covers the provisional row's date and reaches the final row's.** It either confirms the pair or brings back the hidden row. A download of the provisional date alone can't confirm it. The entry's sources lead to the provisional row.
+- A row that becomes final on the day of a download that ends partway is listed too, if it was provisional on that same date. The next download that has the whole day settles it.
 - To have fewer of them, start each download on or before the date of the last one's oldest provisional row.
 - If your bank never changes a row's date, use a window of 0 days, `Window { days_after: 0 }`. No other day's row can then be taken for it.
 - A pair that isn't listed is still an inference. A canceled hold and a later purchase that matches it look just like one purchase.
