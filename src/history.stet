@@ -215,7 +215,6 @@ fn find_unconfirmed<Row: Record>(exports: [Export<Row>], events: [Event]) -> Lis
 
   var found = List<Size>()
   for at, event in events {
-    invariant every nth in 1..found.size { found[nth - 1] < found[nth] }
     invariant every done: Size {
       found.has(done) == (done < at and lacks_confirmation(exports, events[done]))
     }

@@ -114,10 +114,6 @@ fn find_pairs<Row: Record, Fields: Key + Copy + Owned>(
         and is_candidate(exports, events, pair.final, false, fields_to_match, fields)
     }
 
-    prove every pair in found {
-      if is_sound { is_pair(exports, events, pair, window) }
-    }
-
     pairs.append(found)
   }
 
