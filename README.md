@@ -68,7 +68,7 @@ The window is optional. By default a final row may be dated up to 7 days after i
 ## How it decides
 1. An export with the same period and rows as an earlier one is left out.
 2. Rows with the same date and stable fields are counted in each export, provisional and final ones separately. The largest count is how many there were.
-3. Provisional rows are paired with final rows in the window that have the same stable fields. It makes as many pairs as it can, and prefers close dates. The rest are then paired by their lasting fields, and an exact match gives up the closest date if that makes room for another pair. It's never broken up for two loose ones. Rows that one export lists side by side are never paired.
+3. Provisional rows are paired with final rows in the window that have the same stable fields. It makes as many pairs as it can, and prefers close dates. The rest are then paired by their lasting fields, and an exact match gives up the closest date if that makes room for another pair. An exact match is never broken up for two loose ones. Rows that one export lists side by side are never paired.
 4. A final row doesn't replace a provisional row that's listed by an export *later* than the first one given that lists the final row. An export is later than another if it's given after it and its last day isn't earlier, whether or not either ends partway.
 
 **That goes by your order and your periods,** since `join` can't tell when a file was really downloaded. If two exports end on the same day and you give the newer one first, a purchase that became final between them is counted twice. And a newer download that ends sooner isn't later, so an older final row can still replace its provisional one.
@@ -117,7 +117,7 @@ These are proved of what `join` returns, for any exports and any window. An expo
 - `unconfirmed_pairs` has exactly the entries that replaced a provisional row whose date isn't fully covered by any export that lists their final row. They're in ascending order, each once.
 - The gaps hold exactly the days that no export fully covers, between the earliest start and the latest end, and each is rightly marked as partly covered or not.
 
-**Where the proofs stop.** They show that each pair matches, is in the window and is in that order, but not that any pair is made, or that it's the right one. A wrong pair could hide a row without being in `unconfirmed_pairs`, and only tests guard against that. Where rows look alike, the exports that list an entry are taken to be its sources. They're for calls that don't panic. They're checked for a sample type of row, and all but the first also for the rows that `columns` reads (proved.stet). They trust your periods and what your `Record` says about each row.
+**Where the proofs stop.** They show that each pair matches, is in the window and takes no later export's provisional row, but not that any pair is made, or that it's the right one. A wrong pair could hide a row without being in `unconfirmed_pairs`, and only tests guard against that. Where rows look alike, the exports that list an entry are taken to be its sources. They're for calls that don't panic. They're checked for a sample type of row, and all but the first also for the rows that `columns` reads (proved.stet). They trust your periods and what your `Record` says about each row.
 
 **Also checked on every call,** whatever the type of row: once rows are merged and paired, each is in exactly one group, and no group has two rows of one export. A bug there would panic. Making the entries from those groups is proved, and isn't checked again.
 
@@ -129,7 +129,7 @@ These are proved of what `join` returns, for any exports and any window. An expo
 | Adding a statement of final rows that an earlier export has doesn't change the number of entries. | On generated exports and windows. |
 | A purchase that a pair hides isn't lost without a warning. | With a simulated bank that cancels nothing, and downloads that may not overlap, the history is never short by more purchases than it has `unconfirmed_pairs`. |
 | `possible_repeats` | Against its rule on generated exports, and against what really happened when days are cut at either end or both. |
-| Which look-alike is merged with which, which version is shown, the order of the results, that nothing is reported twice, and `:outside_period` | On examples and generated exports. |
+| Which look-alike is merged with which, which version is shown, the order of the other results, that nothing is reported twice, and `:outside_period` | On examples and generated exports. |
 | Reading CSV with `columns` | Generated files, with their columns shuffled and padded, have to give the same entries as the rows that they were written from. |
 | `same_sign` | On every two of a list of cells of each kind, with the option and without it. |
 | Speed | test/large.stet joins a million rows, which takes about a second or less. Rows that have lasting fields can take three times as long, and aren't in that script. |

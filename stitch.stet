@@ -26,8 +26,9 @@ pub type DisagreementKind = history.DisagreementKind
 pub type BackwardPeriod = period.BackwardPeriod
 pub type NameClash = input.NameClash
 
-// Joins exports into one history. Give the oldest download first, since a later export's
-// version of a row is preferred. The rows of an export may be in any order.
+// Joins exports into one history. Give the oldest download first, since a later export's version of
+// a row is preferred, and an earlier export's final rows don't replace its provisional ones. The
+// rows of an export may be in any order.
 pub fn join<Row: Record>(exports: [Export<Row>], window: Window = Window {}) -> History<Row>
     fails NameClash {
   spec counted = input.first_of_each(exports)
