@@ -1,24 +1,30 @@
 # Notes
 
 ## Open questions about the spec
-- **Should a provisional row be safe from a final row if it's later than *any* export that lists that row?** Rule 10 only looks at the first one given. Say that a (1st to 20th) and b (1st to 10th) both list a posted coffee, and then c (1st to 15th) lists a pending one. c is later than b but not than a, so the two are paired, and nothing is reported. The owner's "a posted row never swallows a row that a later export lists as pending" could be read as forbidding that. But then adding a statement such as b could count a purchase twice.
+None.
 
 ## Rules that must always hold
-1. Adding the same export twice changes nothing.
+1. Adding the same export twice changes nothing, in `join` or in `settle`.
 2. No row is lost. Each row of each export is a source of exactly one row of the history.
 3. Two rows of one export are never merged, even if they're identical.
 4. The overlap isn't counted twice. A final row appears as often as it does in the export that has it most often.
 5. A row that's missing from an export that fully covers its date is reported, unless it was provisional and has been replaced. An export is never said to lack a row on a day that it covers only partly.
 6. A provisional row is replaced only by a matching final row that's close enough in time, and a final row replaces at most one.
 7. Every day from the first export's start to the last one's end is either fully covered or reported as a gap, and never both.
-8. A program that imports the package has nothing to prove about its rows. So write `claim if`, and never `proved require`, in code that `join` reaches.
+8. A program that imports the package has nothing to prove about its rows. So write `claim if`, and never `proved require`, in code that `join` or `settle` reaches.
 9. An entry is in `unconfirmed_pairs` exactly when it replaced a provisional row, and no export that lists its final row fully covers the provisional row's date. That goes for exact and loose pairs alike.
-10. A final row never replaces a provisional row that's listed by an export later than the first one given that lists the final row. An export is later than another if it's given after it and its last day isn't earlier, whether or not either ends partway.
+10. A final row never replaces a provisional row that's listed by an export later than the first one given that lists the final row. An export is later than another if it's given after it and its last day isn't earlier, whether or not either ends partway. The other exports that list the final row play no part in this.
+11. `settle` returns exactly the history that `join` does, and each of its entries is either kept or dropped, never both.
+12. An entry is dropped only by a decision, or because an export later than all that list it fully covers its date and lacks it. An export lists an entry if it's among its sources. An entry in `unconfirmed_pairs` is only dropped by a decision.
+13. No final row is dropped unless a decision names a final source of it, or `withdraw_final` is set.
 
 ## Other rules that a user would notice
 - Two exports are the same if they have the same period and the same rows in the same order, whatever their names. The first one's name and position are the ones that count. So two different slices from the middle of one day count as one export if they list the very same rows, and nothing is put in `possible_repeats`.
 - If one export stops partway through a day, another starts partway through it, and both list the same row, the history has it once, and lists it in `possible_repeats`.
-- A disputed row stays in the history, even if it's a provisional row that vanished without a final form, such as a canceled hold.
+- A disputed row stays in the history, even if it's a provisional row that vanished without a final form, such as a canceled hold. `settle` leaves it there too, and only says whether it's kept.
+- A decision applies to the entry that has its row as a source, and overrules withdrawal. It lapses if that row is provisional and has been replaced. Of the others on one entry, the last wins.
+- A disagreement is open unless its entry is dropped or has a winning decision, or it's `:missing` and an export that lists the entry is later than the one that lacks it.
+- A decision may name a repeat only while that repeat is among the exports given. A negative row index is an `UnknownRow`.
 - A provisional row is never replaced by a final row of its own export. An export that lists both says that two things happened.
 - An exact match isn't broken up to make two loose ones. If a dinner of 30 is tipped up to 40 while another of 40 is pending, those two may be paired, which can leave the 30 as an extra, provisional entry. It's reported if a later export fully covers its date.
 - Counts alone decide which look-alike is missing. If one export has just the tea, a second just the bun and a third both, the first two rows are merged, and the first export is said to lack the tea. Rows from `columns` are only equal in every field if their spaces and their order of columns are the same too, so reformatting a file can change which one is reported.
