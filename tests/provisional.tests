@@ -212,6 +212,15 @@ test "a statement that ends before a provisional row's date doesn't stop it from
   expect alone.unconfirmed_pairs == [0]
 }
 
+test "only the first export that lists a final row decides whether it came first" {
+  history = stitch.join([
+    download("a", days(1, 20), [paid(9, "cafe")]),
+    download("b", days(1, 10), [paid(9, "cafe")]),
+    download("c", days(1, 15), [pending(8, "cafe")]),
+  ])
+  expect sources_of(history) == ["a0 b0 c0"] and reports_nothing(history)
+}
+
 data Invoice { day: Int, is_open: Bool }
 
 Invoice is stitch.Record {
