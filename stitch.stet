@@ -10,6 +10,7 @@ import ./src/overlap
 import ./src/pairing
 import ./src/period
 import ./src/rules
+import ./src/settlement
 
 pub trait Record = input.Record
 pub type Export<Row> = input.Export<Row>
@@ -22,6 +23,10 @@ pub type Source = history.Source
 pub type Gap = gaps.Gap
 pub type Disagreement = history.Disagreement
 pub type DisagreementKind = history.DisagreementKind
+
+pub type Settlement<Row> = settlement.Settlement<Row>
+pub type Dropped = settlement.Dropped
+pub type DropReason = settlement.DropReason
 
 pub type BackwardPeriod = period.BackwardPeriod
 pub type NameClash = input.NameClash
@@ -56,9 +61,7 @@ pub fn join<Row: Record>(exports: [Export<Row>], window: Window = Window {}) -> 
   }
 
   distinct = input.without_repeats(exports)
-  var events = overlap.find_events(distinct)
-  pairing.replace_provisional(distinct, edit events, window)
-  joined = history.history_of(distinct, events, proof_only(window))
+  joined = join_distinct(distinct, window)
   proof rules.no_shortfall_is_hidden(distinct, joined, window)
   proof gaps.same_periods_same_gaps(
     joined.gaps,
@@ -66,4 +69,22 @@ pub fn join<Row: Record>(exports: [Export<Row>], window: Window = Window {}) -> 
     exports.map(given => given.period),
   )
   joined
+}
+
+// Joins exports as `join` does, and says which entries count. A provisional entry is withdrawn if
+// it's missing from an export that's later than all that list it, and with `withdraw_final`, so is
+// a final one that isn't an unconfirmed pair.
+pub fn settle<Row: Record>(
+  exports: [Export<Row>],
+  window: Window = Window {},
+  withdraw_final: Bool = false,
+) -> Settlement<Row> fails NameClash {
+  distinct = input.without_repeats(exports)
+  settlement.settlement_of(distinct, join_distinct(distinct, window), withdraw_final)
+}
+
+fn join_distinct<Row: Record>(distinct: [Export<Row>], window: Window) -> History<Row> {
+  var events = overlap.find_events(distinct)
+  pairing.replace_provisional(distinct, edit events, window)
+  history.history_of(distinct, events, proof_only(window))
 }

@@ -54,6 +54,12 @@ pub fn without_repeats<Row: Record>(exports: [Export<Row>]) -> List<Export<Row>>
   distinct
 }
 
+pub fn positions_by_name<Row: Record>(exports: [Export<Row>]) -> Map<Text, Size> {
+  var positions = Map<Text, Size>()
+  for at, given in exports { positions[given.name] = at }
+  positions
+}
+
 pub spec fn has_name_clash<Row: Record>(exports: [Export<Row>]) -> Bool {
   any a in exports {
     any b in exports { a.name == b.name and a != b }

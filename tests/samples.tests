@@ -1,6 +1,6 @@
 // Short ways to write the tests' inputs.
 
-import stitch { Disagreement, Export, History, Period }
+import stitch { Disagreement, Dropped, Export, History, Period }
 import time { Date }
 
 pub fn march(day: Int) -> Date { Date.of(2026, 3, day) else panic("March has no such day") }
@@ -51,4 +51,20 @@ pub fn sources_of<Row: stitch.Record>(history: History<Row>) -> List<Text> {
 
 pub fn missing(entry_index: Size, export_name: Str) -> Disagreement {
   Disagreement { entry_index, export_name, kind: :missing }
+}
+
+pub fn hold() -> Payment { pending(8, "hotel", 10_000) }
+
+pub fn withdrawn(entry_index: Size, export_name: Str) -> Dropped {
+  Dropped { entry_index, reason: :withdrawn(export_name) }
+}
+
+// A settlement without its history.
+pub data Outcome { kept: List<Size> = [], dropped: List<Dropped> = [] }
+
+// Settles the exports, and checks that the history is the one that joining gives.
+pub fn outcome_of(exports: [Export<Payment>], withdraw_final: Bool = false) -> Outcome {
+  settled = stitch.settle(exports, withdraw_final: withdraw_final)
+  expect settled.history == stitch.join(exports)
+  Outcome { kept: settled.kept, dropped: settled.dropped }
 }

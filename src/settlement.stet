@@ -1,0 +1,64 @@
+// Decides which entries of a history count toward a total.
+
+import ./exports { Export, Record }
+import ./history { History }
+import ./timing { Timing, timings_of }
+
+pub data Settlement<Row> {
+  // Exactly what `join` gives, so it still has the dropped entries and every disagreement.
+  history: History<Row>,
+  // The indexes, in ascending order, of the entries that aren't dropped.
+  kept: List<Size>,
+  // In ascending order of entry.
+  dropped: List<Dropped>,
+}
+
+// Returns the rows to add up, in the history's order.
+pub fn Settlement.kept_rows<Row: Copy>(self) -> List<Row> {
+  @kept.map(at => @history.entries[at].row)
+}
+
+pub data Dropped { entry_index: Size, reason: DropReason }
+
+pub type DropReason = withdrawn(export_name: Text)
+
+pub fn settlement_of<Row: Record>(
+  exports: [Export<Row>],
+  take history: History<Row>,
+  withdraw_final: Bool,
+) -> Settlement<Row> {
+  timings = timings_of(exports, history)
+  withdrawn_by = find_withdrawn(history, timings, withdraw_final)
+
+  var kept = List<Size>(), dropped = List<Dropped>()
+  for entry_index in 0..history.entries.size {
+    if withdrawn_by.get(entry_index) is some(name) {
+      dropped.push(Dropped { entry_index, reason: :withdrawn(name) })
+    } else {
+      kept.push(entry_index)
+    }
+  }
+
+  Settlement { history, kept, dropped }
+}
+
+// Returns the name of the first export that withdraws each entry, by the entry's index.
+fn find_withdrawn<Row: Record>(
+  history: History<Row>,
+  timings: [Timing],
+  withdraw_final: Bool,
+) -> Map<Size, Text> {
+  // One of these may stand for a second row, which the later export says nothing about.
+  unconfirmed = Set.of(history.unconfirmed_pairs)
+
+  var withdrawn_by = Map<Size, Text>()
+  for nth, report in history.disagreements {
+    at = report.entry_index
+    if timings[nth] is not :vanished or unconfirmed.has(at) or withdrawn_by.has(at) { continue }
+    if withdraw_final or history.entries[at].row.is_provisional() {
+      withdrawn_by[at] = report.export_name
+    }
+  }
+
+  withdrawn_by
+}
