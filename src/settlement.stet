@@ -1,7 +1,7 @@
-// Decides which entries of a history count toward a total.
+// Decides which entries of a history count toward a total, and which disagreements are left.
 
 import ./exports { Export, Record }
-import ./history { History }
+import ./history { Disagreement, History }
 import ./timing { Timing, timings_of }
 
 pub data Settlement<Row> {
@@ -11,6 +11,8 @@ pub data Settlement<Row> {
   kept: List<Size>,
   // In ascending order of entry.
   dropped: List<Dropped>,
+  // The disagreements that still need a decision, in the history's order.
+  open: List<Disagreement>,
 }
 
 // Returns the rows to add up, in the history's order.
@@ -39,7 +41,14 @@ pub fn settlement_of<Row: Record>(
     }
   }
 
-  Settlement { history, kept, dropped }
+  var open = List<Disagreement>()
+  for nth, report in history.disagreements {
+    if not withdrawn_by.has(report.entry_index) and timings[nth] is not :late_arrival {
+      open.push(report)
+    }
+  }
+
+  Settlement { history, kept, dropped, open }
 }
 
 // Returns the name of the first export that withdraws each entry, by the entry's index.

@@ -4,7 +4,8 @@ import ./exports { Export, Record, positions_by_name }
 import ./history { History }
 
 // :vanished means that the export which lacks the entry is later than all that list it.
-pub type Timing = vanished | unclear
+// :late_arrival means that one which lists it is later than the one which lacks it.
+pub type Timing = vanished | late_arrival | unclear
 
 // Returns the timing of each of the history's disagreements.
 pub fn timings_of<Row: Record>(exports: [Export<Row>], history: History<Row>) -> List<Timing> {
@@ -52,7 +53,13 @@ fn Listers.new(take ranks: List<Rank>) -> Listers {
 }
 
 fn Listers.timing_of(self, lacking: Rank) -> Timing {
+  if @has_one_later_than(lacking) { return :late_arrival }
   if @are_all_earlier_than(lacking) { :vanished } else { :unclear }
+}
+
+fn Listers.has_one_later_than(self, other: Rank) -> Bool {
+  ending_sooner = @last_days.partition_point(day => day < other.last_day)
+  @last_given.get(ending_sooner) is some(position) and position > other.position
 }
 
 fn Listers.are_all_earlier_than(self, other: Rank) -> Bool {

@@ -60,11 +60,15 @@ pub fn withdrawn(entry_index: Size, export_name: Str) -> Dropped {
 }
 
 // A settlement without its history.
-pub data Outcome { kept: List<Size> = [], dropped: List<Dropped> = [] }
+pub data Outcome {
+  kept: List<Size> = [],
+  dropped: List<Dropped> = [],
+  open: List<Disagreement> = [],
+}
 
 // Settles the exports, and checks that the history is the one that joining gives.
 pub fn outcome_of(exports: [Export<Payment>], withdraw_final: Bool = false) -> Outcome {
   settled = stitch.settle(exports, withdraw_final: withdraw_final)
   expect settled.history == stitch.join(exports)
-  Outcome { kept: settled.kept, dropped: settled.dropped }
+  Outcome { kept: settled.kept, dropped: settled.dropped, open: settled.open }
 }
