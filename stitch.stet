@@ -3,6 +3,7 @@
 
 pub module
 
+import ./src/decisions as deciding
 import ./src/exports as input
 import ./src/gaps
 import ./src/history
@@ -16,6 +17,8 @@ pub trait Record = input.Record
 pub type Export<Row> = input.Export<Row>
 pub type Period = period.Period
 pub type Window = pairing.Window
+pub type Decision = deciding.Decision
+pub type Action = deciding.Action
 
 pub type History<Row> = history.History<Row>
 pub type Entry<Row> = history.Entry<Row>
@@ -30,6 +33,7 @@ pub type DropReason = settlement.DropReason
 
 pub type BackwardPeriod = period.BackwardPeriod
 pub type NameClash = input.NameClash
+pub type UnknownRow = deciding.UnknownRow
 
 // Joins exports into one history. Give the oldest download first, since a later export's version of
 // a row is preferred, and an earlier export's final rows don't replace its provisional ones. The
@@ -73,14 +77,18 @@ pub fn join<Row: Record>(exports: [Export<Row>], window: Window = Window {}) -> 
 
 // Joins exports as `join` does, and says which entries count. A provisional entry is withdrawn if
 // it's missing from an export that's later than all that list it, and with `withdraw_final`, so is
-// a final one that isn't an unconfirmed pair.
+// a final one that isn't an unconfirmed pair. Decisions overrule that, and of those on one entry
+// that haven't lapsed, the last wins.
 pub fn settle<Row: Record>(
   exports: [Export<Row>],
   window: Window = Window {},
+  decisions: [Decision] = [],
   withdraw_final: Bool = false,
-) -> Settlement<Row> fails NameClash {
+) -> Settlement<Row> fails NameClash | UnknownRow {
   distinct = input.without_repeats(exports)
-  settlement.settlement_of(distinct, join_distinct(distinct, window), withdraw_final)
+  named = deciding.named_sources(exports, distinct, decisions)
+  joined = join_distinct(distinct, window)
+  settlement.settlement_of(distinct, joined, decisions, named, withdraw_final)
 }
 
 fn join_distinct<Row: Record>(distinct: [Export<Row>], window: Window) -> History<Row> {

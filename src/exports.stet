@@ -60,6 +60,21 @@ pub fn positions_by_name<Row: Record>(exports: [Export<Row>]) -> Map<Text, Size>
   positions
 }
 
+// Returns where each export's first copy is among the distinct ones, by the export's name.
+pub fn first_copies_by_name<Row: Record>(
+  exports: [Export<Row>],
+  distinct: [Export<Row>],
+) -> Map<Text, Size> {
+  var positions = positions_by_name(distinct)
+  for given in exports {
+    if positions.has(given.name) { continue }
+    positions[given.name] =
+      distinct.find_where(first => is_same(first, given)) else panic("each export has a first copy")
+  }
+
+  positions
+}
+
 pub spec fn has_name_clash<Row: Record>(exports: [Export<Row>]) -> Bool {
   any a in exports {
     any b in exports { a.name == b.name and a != b }

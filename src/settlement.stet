@@ -1,7 +1,8 @@
 // Decides which entries of a history count toward a total, and which disagreements are left.
 
+import ./decisions { Decision, Rulings, rulings_on }
 import ./exports { Export, Record }
-import ./history { Disagreement, History }
+import ./history { Disagreement, History, Source }
 import ./timing { Timing, timings_of }
 
 pub data Settlement<Row> {
@@ -13,6 +14,9 @@ pub data Settlement<Row> {
   dropped: List<Dropped>,
   // The disagreements that still need a decision, in the history's order.
   open: List<Disagreement>,
+  // The indexes, in ascending order, of the decisions that had no effect because they name a
+  // provisional row which has been replaced.
+  lapsed: List<Size>,
 }
 
 // Returns the rows to add up, in the history's order.
@@ -22,20 +26,24 @@ pub fn Settlement.kept_rows<Row: Copy>(self) -> List<Row> {
 
 pub data Dropped { entry_index: Size, reason: DropReason }
 
-pub type DropReason = withdrawn(export_name: Text)
+pub type DropReason = decision(index: Size) | withdrawn(export_name: Text)
 
+// `named` has the row that each of the decisions names.
 pub fn settlement_of<Row: Record>(
   exports: [Export<Row>],
   take history: History<Row>,
+  decisions: [Decision],
+  named: [Source],
   withdraw_final: Bool,
 ) -> Settlement<Row> {
+  Rulings { winners, lapsed } = rulings_on(history.entries, named)
   timings = timings_of(exports, history)
   withdrawn_by = find_withdrawn(history, timings, withdraw_final)
 
   var kept = List<Size>(), dropped = List<Dropped>()
   for entry_index in 0..history.entries.size {
-    if withdrawn_by.get(entry_index) is some(name) {
-      dropped.push(Dropped { entry_index, reason: :withdrawn(name) })
+    if reason_to_drop(entry_index, decisions, winners, withdrawn_by) is some(reason) {
+      dropped.push(Dropped { entry_index, reason })
     } else {
       kept.push(entry_index)
     }
@@ -43,12 +51,24 @@ pub fn settlement_of<Row: Record>(
 
   var open = List<Disagreement>()
   for nth, report in history.disagreements {
-    if not withdrawn_by.has(report.entry_index) and timings[nth] is not :late_arrival {
-      open.push(report)
-    }
+    is_settled = winners.has(report.entry_index) or withdrawn_by.has(report.entry_index)
+    if not is_settled and timings[nth] is not :late_arrival { open.push(report) }
   }
 
-  Settlement { history, kept, dropped, open }
+  Settlement { history, kept, dropped, open, lapsed }
+}
+
+fn reason_to_drop(
+  entry_index: Size,
+  decisions: [Decision],
+  winners: Map<Size, Size>,
+  withdrawn_by: Map<Size, Text>,
+) -> DropReason? {
+  winner = winners.get(entry_index) else return :withdrawn(try withdrawn_by.get(entry_index))
+  match decisions[winner].action {
+    :keep => none
+    :drop => :decision(winner)
+  }
 }
 
 // Returns the name of the first export that withdraws each entry, by the entry's index.

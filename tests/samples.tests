@@ -1,6 +1,6 @@
 // Short ways to write the tests' inputs.
 
-import stitch { Disagreement, Dropped, Export, History, Period }
+import stitch { Decision, Disagreement, Dropped, Export, History, Period }
 import time { Date }
 
 pub fn march(day: Int) -> Date { Date.of(2026, 3, day) else panic("March has no such day") }
@@ -55,6 +55,18 @@ pub fn missing(entry_index: Size, export_name: Str) -> Disagreement {
 
 pub fn hold() -> Payment { pending(8, "hotel", 10_000) }
 
+pub fn keep(export_name: Str, row_index: Int) -> Decision {
+  Decision { export_name, row_index, action: :keep }
+}
+
+pub fn drop(export_name: Str, row_index: Int) -> Decision {
+  Decision { export_name, row_index, action: :drop }
+}
+
+pub fn decided(entry_index: Size, decision_index: Size) -> Dropped {
+  Dropped { entry_index, reason: :decision(decision_index) }
+}
+
 pub fn withdrawn(entry_index: Size, export_name: Str) -> Dropped {
   Dropped { entry_index, reason: :withdrawn(export_name) }
 }
@@ -64,11 +76,21 @@ pub data Outcome {
   kept: List<Size> = [],
   dropped: List<Dropped> = [],
   open: List<Disagreement> = [],
+  lapsed: List<Size> = [],
 }
 
 // Settles the exports, and checks that the history is the one that joining gives.
-pub fn outcome_of(exports: [Export<Payment>], withdraw_final: Bool = false) -> Outcome {
-  settled = stitch.settle(exports, withdraw_final: withdraw_final)
+pub fn outcome_of(
+  exports: [Export<Payment>],
+  decisions: [Decision] = [],
+  withdraw_final: Bool = false,
+) -> Outcome {
+  settled = stitch.settle(exports, decisions: decisions, withdraw_final: withdraw_final)
   expect settled.history == stitch.join(exports)
-  Outcome { kept: settled.kept, dropped: settled.dropped, open: settled.open }
+  Outcome {
+    kept: settled.kept,
+    dropped: settled.dropped,
+    open: settled.open,
+    lapsed: settled.lapsed,
+  }
 }
