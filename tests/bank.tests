@@ -110,3 +110,28 @@ test "however little the downloads overlap, there's an unconfirmed pair for each
     expect exported.size - history.entries.size <= history.unconfirmed_pairs.size
   }
 }
+
+test "when the bank cancels holds, the kept rows of each finished day are the ones it now shows" (
+  seed: u64,
+  is_redated: Bool,
+  withdraw_final: Bool,
+) {
+  var rng = random.new(seed)
+  purchases = List.filled_by(rng.below(60), _ => purchase(edit rng, is_redated))
+  holds = List.filled_by(rng.below(20), _ => purchase(edit rng, is_redated))
+
+  var exports = List<Export<Payment>>(), now = 24
+  while now < 26 * 24 {
+    first_day = max(1, now / 24 - 4 - rng.below(5))
+    now += 1 + rng.below(5 * 24)
+
+    // A hold vanishes at the hour when it would have posted.
+    shown = purchases + holds.filter(held => now < held.settled)
+    exports.push(statement(shown, first_day, now))
+
+    settled = stitch.settle(exports, withdraw_final: withdraw_final)
+    expect counts(settled.kept_rows().filter(row => row.day < now / 24))
+      == counts(statement(shown, 1, now).rows.filter(row => row.day < now / 24))
+    expect settled.open == []
+  }
+}

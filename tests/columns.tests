@@ -5,7 +5,7 @@ import random
 import stitch { Export }
 import ../columns { Layout, LayoutError, Marker }
 import ./arbitrary { Drawn, joined }
-import ./samples { Payment, days, march, paid }
+import ./samples { Payment, days, decided, drop, hold, march, paid, withdrawn }
 
 const header: List<Text> = ["Date", "Payee", "Amount", "Status", "Kind", "Memo"]
 
@@ -86,6 +86,24 @@ fn summary<Row: stitch.Record>(history: stitch.History<Row>) -> List<(Int, List<
       )
     )
     .sorted()
+}
+
+test "rows that are read from CSV can be settled, and row 0 is the one below the header" (
+  seed: u64,
+) {
+  var rng = random.new(seed)
+  lines =
+    [header] + [paid(5, "cafe"), paid(6, "cafe", 400), hold()].map(row => cells_of(edit rng, row))
+  before = columns.read_csv(file_of(edit rng, lines), layout(edit rng))
+  after = columns.read_csv(file_of(edit rng, lines[..3]), layout(edit rng))
+  exports = [
+    Export { name: "a", period: days(1, 10), rows: before },
+    Export { name: "b", period: days(1, 20), rows: after },
+  ]
+
+  settled = stitch.settle(exports, decisions: [drop("b", 0)])
+  expect settled.dropped == [decided(0, 0), withdrawn(2, "b")]
+  expect settled.kept_rows() == [after[1]]
 }
 
 test "one bad date refuses the whole file, and is named with its line" (
