@@ -42,7 +42,8 @@ pub fn settlement_of<Row: Record>(
 
   var kept = List<Size>(), dropped = List<Dropped>()
   for entry_index in 0..history.entries.size {
-    if reason_to_drop(entry_index, decisions, winners, withdrawn_by) is some(reason) {
+    winner = winners.get(entry_index)
+    if reason_to_drop(decisions, winner, withdrawn_by[entry_index]) is some(reason) {
       dropped.push(Dropped { entry_index, reason })
     } else {
       kept.push(entry_index)
@@ -51,39 +52,37 @@ pub fn settlement_of<Row: Record>(
 
   var open = List<Disagreement>()
   for nth, report in history.disagreements {
-    is_settled = winners.has(report.entry_index) or withdrawn_by.has(report.entry_index)
+    is_settled = winners.has(report.entry_index) or withdrawn_by[report.entry_index] is not none
     if not is_settled and timings[nth] is not :late_arrival { open.push(report) }
   }
 
   Settlement { history, kept, dropped, open, lapsed }
 }
 
-fn reason_to_drop(
-  entry_index: Size,
-  decisions: [Decision],
-  winners: Map<Size, Size>,
-  withdrawn_by: Map<Size, Text>,
-) -> DropReason? {
-  winner = winners.get(entry_index) else return :withdrawn(try withdrawn_by.get(entry_index))
-  match decisions[winner].action {
+fn reason_to_drop(decisions: [Decision], winner: Size?, withdrawn_by: Text?) -> DropReason? {
+  nth = winner else return :withdrawn(try withdrawn_by)
+  match decisions[nth].action {
     :keep => none
-    :drop => :decision(winner)
+    :drop => :decision(nth)
   }
 }
 
-// Returns the name of the first export that withdraws each entry, by the entry's index.
+// Returns, for each entry, the name of the first export that withdraws it.
 fn find_withdrawn<Row: Record>(
   history: History<Row>,
   timings: [Timing],
   withdraw_final: Bool,
-) -> Map<Size, Text> {
+) -> List<Text?> {
   // One of these may stand for a second row, which the later export says nothing about.
   unconfirmed = Set.of(history.unconfirmed_pairs)
 
-  var withdrawn_by = Map<Size, Text>()
+  var withdrawn_by: List<Text?> = List.filled(history.entries.size, none)
   for nth, report in history.disagreements {
     at = report.entry_index
-    if timings[nth] is not :vanished or unconfirmed.has(at) or withdrawn_by.has(at) { continue }
+    if timings[nth] is not :vanished or unconfirmed.has(at) or withdrawn_by[at] is not none {
+      continue
+    }
+
     if withdraw_final or history.entries[at].row.is_provisional() {
       withdrawn_by[at] = report.export_name
     }

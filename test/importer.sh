@@ -1,7 +1,7 @@
 #!/bin/sh
 # Checks that a program which imports this package can be proved, as its release has to be.
 # Every member of its Record may panic, so this fails if importers have to prove anything about
-# their rows. A `proved require` that `join` reaches would ask that of them.
+# their rows. A `proved require` that `join` or `settle` reaches would ask that of them.
 set -eu
 
 package=$PWD
@@ -31,6 +31,10 @@ fn main() {
   visit = Visit { day: 3, cells: ["Ann", "30", "booked"] }
   history = stitch.join([Export { name: "a", period, rows: [visit] }])
   Console.print("{history.entries.size}")
+
+  decision = stitch.Decision { export_name: "a", row_index: 0, action: :keep }
+  settled = stitch.settle([Export { name: "a", period, rows: [visit] }], decisions: [decision])
+  Console.print("{settled.kept_rows().size}")
 }
 END
 

@@ -1,6 +1,6 @@
-// Times join on large inputs of several shapes, and checks the size of each history.
+// Times join and settle on large inputs of several shapes, and checks the size of each result.
 
-import stitch { Export, Period }
+import stitch { Decision, Export, Period }
 import time { Date }
 
 data Row { day: Date, payee: Text, balance: Int = 0, is_pending: Bool = false }
@@ -57,6 +57,15 @@ fn polled(count: Size) -> List<Export<Row>> {
   })
 }
 
+// Every other download lacks all of the rows. They're given newest first, so none is later than
+// another, and only a look at every export that lists a row shows that it didn't arrive late.
+fn flickering(downloads: Size, rows: Size) -> List<Export<Row>> {
+  List.filled_by(
+    downloads,
+    nth => download(0, downloads - nth, look_alikes(if nth % 2 == 0 { rows } else { 0 }, 0)),
+  )
+}
+
 // Each shape takes a few seconds at most, so only work that grows much faster than the input gets
 // here.
 const time_limit = 20s
@@ -74,6 +83,36 @@ fn measure(title: Str, exports: [Export<Row>], expected_entries: Int) {
   if elapsed > time_limit { panic("joining took too long") }
 }
 
+// Ten thousand decisions, each to drop one of the first hundred rows of an export.
+fn many_drops(exports: [Export<Row>]) -> List<Decision> {
+  names = exports.filter(given => given.rows.size >= 100).map(given => copy given.name)
+  List.filled_by(10_000, nth => Decision {
+    export_name: names[nth / 100 % names.size],
+    row_index: nth % 100,
+    action: :drop,
+  })
+}
+
+fn measure_settling(title: Str, exports: [Export<Row>], kept: Int, open: Int) {
+  decisions = many_drops(exports)
+  start = Clock.monotonic()
+  history = stitch.join(exports)
+  joined_at = Clock.monotonic()
+  settled = stitch.settle(exports, decisions: decisions)
+  (joining, settling) = (joined_at - start, Clock.monotonic() - joined_at)
+  if settled.history != history or settled.kept.size != kept or settled.open.size != open {
+    panic("the settlement is wrong")
+  }
+
+  rows = exports.sum(given => given.rows.size)
+  Console.print(
+    "{title}: {rows.with_commas()} rows, joined in {joining.ms()} ms and settled in {settling.ms()} ms"
+  )
+
+  // This leaves room for a busy machine, but not for a search per decision or disagreement.
+  if settling > joining * 3 + 2s { panic("settling took too long") }
+}
+
 fn main() {
   measure("monthly for ten years", rolling(3600, step: 30, length: 90, rows_per_day: 100), 360_000)
   measure("daily for ten years", rolling(3600, step: 1, length: 30, rows_per_day: 10), 36_000)
@@ -87,4 +126,17 @@ fn main() {
     count,
   )
   measure("look-alikes that all changed", [download(0, 0, look_alikes(count, count)), final], count)
+
+  // The first three downloads all begin on day 0, so 200 of the decisions fall on dropped entries.
+  monthly = rolling(3600, step: 30, length: 90, rows_per_day: 50)
+  measure_settling("no disagreements", monthly, kept: 180_000 - 9800, open: 0)
+
+  holds = download(0, 0, look_alikes(500_000, 0, is_pending: true))
+  measure_settling("holds that are all canceled", [holds, download(0, 1, [])], kept: 0, open: 0)
+  measure_settling(
+    "rows that come and go",
+    flickering(4000, rows: 250),
+    kept: 150,
+    open: 150 * 2000,
+  )
 }
