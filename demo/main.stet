@@ -1,7 +1,8 @@
 // Joins three downloads from a bank, and prints the history with all that needs a second look.
+// Then it prints what was dropped, what's still open, and the total of the rest.
 
 import csv
-import stitch { Export, History, Period }
+import stitch { Decision, Disagreement, Export, History, Period, Settlement }
 import time { Date }
 
 type Usd = Decimal(2)
@@ -26,12 +27,15 @@ const early = """
   2026-03-06,Cafe,3.50,posted
   2026-03-08,Hotel,100.00,pending
   2026-03-09,Diner,20.00,pending
+  2026-03-09,Shop,40.00,posted
+  2026-03-09,Gym,30.00,posted
   """
 
 const middle = """
   day,payee,amount,status
   2026-03-06,Cafe,3.50,posted
   2026-03-06,Cafe,3.50,posted
+  2026-03-09,Shop,39.00,posted
   2026-03-10,Bus,2.00,posted
   2026-03-11,Diner,24.00,posted
   2026-03-20,Cafe,3.50,pending
@@ -47,7 +51,7 @@ fn march(day: Int) -> Date { Date { year: 2026, month: 3, day } }
 fn payments(text: Str) -> List<Payment> { csv.decode<Payment>(text, ',') }
 
 fn main() {
-  print_history(stitch.join([
+  exports = [
     // This one was downloaded during the 10th, before the bus ride.
     Export {
       name: "early",
@@ -56,7 +60,15 @@ fn main() {
     },
     Export { name: "middle", period: Period(march(5), march(20)), rows: payments(middle) },
     Export { name: "late", period: Period(march(25), march(31)), rows: payments(late) },
-  ]))
+  ]
+
+  // The bank corrected the shop's 40.00 to 39.00.
+  decisions = [Decision { export_name: "early", row_index: 5, action: :drop }]
+
+  settled = stitch.settle(exports, decisions: decisions)
+  print_history(settled.history)
+  Console.print("")
+  print_settlement(settled)
 }
 
 fn print_history(history: History<Payment>) {
@@ -71,13 +83,7 @@ fn print_history(history: History<Payment>) {
   }
 
   for disagreement in history.disagreements {
-    problem = match disagreement.kind {
-      :missing => "Missing from"
-      :outside_period => "Outside the period of"
-    }
-
-    payment = history.entries[disagreement.entry_index].row
-    Console.print("{problem} {disagreement.export_name}: {describe(payment)}")
+    Console.print(describe_disagreement(history, disagreement))
   }
 
   for index in history.possible_repeats {
@@ -88,6 +94,37 @@ fn print_history(history: History<Payment>) {
     payment = history.entries[index].row
     Console.print("May have replaced a different pending payment: {describe(payment)}")
   }
+}
+
+fn print_settlement(settled: Settlement<Payment>) {
+  for dropped in settled.dropped {
+    reason = match dropped.reason {
+      :decision(index) => "Dropped by decision {index}"
+      :withdrawn(export_name) => "Withdrawn by {export_name}"
+    }
+
+    Console.print("{reason}: {describe(settled.history.entries[dropped.entry_index].row)}")
+  }
+
+  for disagreement in settled.open {
+    Console.print("Still open: {describe_disagreement(settled.history, disagreement)}")
+  }
+
+  for index in settled.lapsed {
+    Console.print("Decision {index} has lapsed, since its pending payment has posted")
+  }
+
+  Console.print("Total: {settled.kept_rows().sum(payment => payment.amount)}")
+}
+
+fn describe_disagreement(history: History<Payment>, disagreement: Disagreement) -> Text {
+  problem = match disagreement.kind {
+    :missing => "Missing from"
+    :outside_period => "Outside the period of"
+  }
+
+  payment = history.entries[disagreement.entry_index].row
+  "{problem} {disagreement.export_name}: {describe(payment)}"
 }
 
 fn describe(payment: Payment) -> Text {
