@@ -4,7 +4,7 @@
 import time { Date }
 import ./columns
 import ./src/exports { first_of_each, has_copy, has_name_clash }
-import ./stitch { Export, History, NameClash, Window }
+import ./stitch { Decision, Export, History, NameClash, Settlement, UnknownRow, Window }
 
 pub data Payment { day: Date, payee: Int, cents: Int, memo: Int, is_pending: Bool }
 
@@ -23,6 +23,24 @@ pub fn join_payments(exports: [Export<Payment>], window: Window) -> History<Paym
 pub fn join_csv_rows(exports: [Export<columns.Row>], window: Window) -> History<columns.Row>
     fails NameClash {
   stitch.join(exports, window)
+}
+
+pub fn settle_payments(
+  exports: [Export<Payment>],
+  window: Window,
+  decisions: [Decision],
+  withdraw_final: Bool,
+) -> Settlement<Payment> fails NameClash | UnknownRow {
+  stitch.settle(exports, window, decisions, withdraw_final)
+}
+
+pub fn settle_csv_rows(
+  exports: [Export<columns.Row>],
+  window: Window,
+  decisions: [Decision],
+  withdraw_final: Bool,
+) -> Settlement<columns.Row> fails NameClash | UnknownRow {
+  stitch.settle(exports, window, decisions, withdraw_final)
 }
 
 // The repeat may be anywhere in the list. Of two exports that are the same, it's the later one.

@@ -55,6 +55,8 @@ pub fn without_repeats<Row: Record>(exports: [Export<Row>]) -> List<Export<Row>>
 }
 
 pub fn positions_by_name<Row: Record>(exports: [Export<Row>]) -> Map<Text, Size> {
+  claim every name, at in result { at < exports.size and exports[at].name == name }
+
   var positions = Map<Text, Size>()
   for at, given in exports { positions[given.name] = at }
   positions
@@ -104,6 +106,15 @@ pub spec fn has_copy<Row: Record>(exports: [Export<Row>], wanted: Export<Row>) -
 pub spec fn is_later<Row: Record>(exports: [Export<Row>], at: Int, other: Int) -> Bool {
   0 <= other < at < exports.size
     and exports[at].period.last.day_number() >= exports[other].period.last.day_number()
+}
+
+pub spec fn is_later_by_name<Row: Record>(exports: [Export<Row>], name: Str, other: Str) -> Bool {
+  is_later(exports, position_of(exports, name), position_of(exports, other))
+}
+
+// This is -1 if no export has the name.
+pub spec fn position_of<Row: Record>(exports: [Export<Row>], name: Str) -> Int {
+  exports.find_where(given => given.name == name) else -1
 }
 
 // Claims use this in place of the key that rows are grouped by, so that they don't share its
