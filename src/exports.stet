@@ -54,27 +54,65 @@ pub fn without_repeats<Row: Record>(exports: [Export<Row>]) -> List<Export<Row>>
   distinct
 }
 
-pub fn positions_by_name<Row: Record>(exports: [Export<Row>]) -> Map<Text, Size> {
-  claim every name, at in result { at < exports.size and exports[at].name == name }
-
-  var positions = Map<Text, Size>()
-  for at, given in exports { positions[given.name] = at }
-  positions
-}
-
 // Returns where each export's first copy is among the distinct ones, by the export's name.
 pub fn first_copies_by_name<Row: Record>(
   exports: [Export<Row>],
   distinct: [Export<Row>],
 ) -> Map<Text, Size> {
-  var positions = positions_by_name(distinct)
-  for given in exports {
+  claim if are_distinct_of(distinct, exports) {
+    every name: Text { result.get(name) == first_copy_of(exports, distinct, name) }
+  }
+
+  var positions = Map<Text, Size>()
+  for at, first in distinct {
+    invariant if are_distinct_of(distinct, exports) {
+      every name, found in positions { first_copy_of(exports, distinct, name) == found }
+    }
+
+    prove if are_distinct_of(distinct, exports) {
+      first_copy_of(exports, distinct, first.name) == at
+    }
+
+    positions[first.name] = at
+  }
+
+  // Only the repeats need a search.
+  for at, given in exports {
+    invariant if are_distinct_of(distinct, exports) {
+      every name, found in positions { first_copy_of(exports, distinct, name) == found }
+    }
+
+    invariant every done in exports[..at] { positions.has(done.name) }
+
     if positions.has(given.name) { continue }
     positions[given.name] =
       distinct.find_where(first => is_same(first, given)) else panic("each export has a first copy")
   }
 
   positions
+}
+
+pub spec fn first_copy_of<Row: Record>(
+  exports: [Export<Row>],
+  distinct: [Export<Row>],
+  name: Str,
+) -> Int? {
+  named = exports[try exports.find_where(given => given.name == name)]
+  distinct.find_where(first => first.period == named.period and first.rows == named.rows)
+}
+
+pub spec fn are_distinct_of<Row: Record>(distinct: [Export<Row>], exports: [Export<Row>]) -> Bool {
+  not has_name_clash(exports)
+    and has_no_repeats(distinct)
+    and every first in distinct { exports.has(first) }
+}
+
+spec fn has_no_repeats<Row: Record>(exports: [Export<Row>]) -> Bool {
+  every at, given in exports {
+    every earlier in 0..at {
+      exports[earlier].period != given.period or exports[earlier].rows != given.rows
+    }
+  }
 }
 
 pub spec fn has_name_clash<Row: Record>(exports: [Export<Row>]) -> Bool {
@@ -92,6 +130,7 @@ pub spec fn first_of_each<Row: Record>(exports: [Export<Row>]) -> [Export<Row>] 
   claim every kept in result { exports.has(kept) }
   claim every given in exports { has_copy(result, given) }
   claim has_name_clash(exports) or have_distinct_names(result)
+  claim has_no_repeats(result)
 
   last = exports.last() else return []
   earlier = exports[..exports.size - 1]
