@@ -12,6 +12,7 @@ import ./src/pairing
 import ./src/period
 import ./src/rules
 import ./src/settlement
+import ./src/settling_rules
 
 pub trait Record = input.Record
 pub type Export<Row> = input.Export<Row>
@@ -85,10 +86,54 @@ pub fn settle<Row: Record>(
   decisions: [Decision] = [],
   withdraw_final: Bool = false,
 ) -> Settlement<Row> fails NameClash | UnknownRow {
+  spec counted = input.first_of_each(exports)
+  spec rows = decisions.filter_map(decision => deciding.named_source(exports, counted, decision))
+
+  claim (fails NameClash) == input.has_name_clash(exports)
+  claim if fails UnknownRow(unknown) {
+    deciding.is_first_unknown(exports, counted, decisions, unknown)
+  }
+
+  claim if succeeds { rows.size == decisions.size }
+  claim if succeeds and join(exports, window) returns alone { result.history == alone }
+  claim if succeeds { settling_rules.keeps_or_drops_each_entry(result) }
+  claim if succeeds {
+    settling_rules.drops_what_it_should(counted, decisions, rows, withdraw_final, result)
+  }
+
+  claim if succeeds { settling_rules.lists_what_is_open(counted, rows, result) }
+  claim if succeeds {
+    deciding.lists_lapsed(result.history.entries, rows, result.lapsed)
+  }
+
+  claim if succeeds {
+    every dropped in result.dropped {
+      entry = result.history.entries[dropped.entry_index]
+      settling_rules.may_be_dropped(counted, decisions, rows, withdraw_final, entry)
+    }
+  }
+
   distinct = input.without_repeats(exports)
   named = deciding.named_sources(exports, distinct, decisions)
   joined = join_distinct(distinct, window)
-  settlement.settlement_of(distinct, joined, decisions, named, withdraw_final)
+  prove named == rows
+  proof settling_rules.each_source_has_one_entry(distinct, joined.entries)
+  settled = settlement.settlement_of(distinct, joined, decisions, named, withdraw_final)
+  prove every dropped in settled.dropped {
+    settling_rules.may_be_dropped(
+      distinct,
+      decisions,
+      named,
+      withdraw_final,
+      settled.history.entries[dropped.entry_index],
+    )
+  } by {
+    settling_rules.drop_has_a_cause(
+      distinct, decisions, named, withdraw_final, settled.history, dropped,
+    )
+  }
+
+  settled
 }
 
 fn join_distinct<Row: Record>(distinct: [Export<Row>], window: Window) -> History<Row> {

@@ -1,9 +1,10 @@
 // Decides which entries of a history count toward a total, and which disagreements are left.
 
-import ./decisions { Decision, Rulings, rulings_on }
-import ./exports { Export, Record }
+import ./decisions { Decision, Rulings, lists_lapsed, rulings_on, share_no_source, winner_on }
+import ./exports { Export, Record, have_distinct_names }
 import ./history { Disagreement, History, Source }
-import ./timing { Timing, timings_of }
+import ./settling_rules as rules
+import ./timing { Timing, are_timings_of, timings_of }
 
 pub data Settlement<Row> {
   // Exactly what `join` gives, so it still has the dropped entries and every disagreement.
@@ -36,12 +37,36 @@ pub fn settlement_of<Row: Record>(
   named: [Source],
   withdraw_final: Bool,
 ) -> Settlement<Row> {
+  spec is_sound = have_distinct_names(exports) and share_no_source((old history).entries)
+
+  claim result.history == old history
+  claim rules.keeps_or_drops_each_entry(result)
+  claim if is_sound {
+    rules.drops_what_it_should(exports, decisions, named, withdraw_final, result)
+  }
+
+  claim if is_sound { rules.lists_what_is_open(exports, named, result) }
+  claim if is_sound { lists_lapsed(result.history.entries, named, result.lapsed) }
+
   Rulings { winners, lapsed } = rulings_on(history.entries, named)
   timings = timings_of(exports, history)
-  withdrawn_by = find_withdrawn(history, timings, withdraw_final)
+  withdrawn_by = find_withdrawn(history, timings, withdraw_final, proof_only(exports))
 
   var kept = List<Size>(), dropped = List<Dropped>()
   for entry_index in 0..history.entries.size {
+    invariant rules.are_split(entry_index, kept, dropped)
+    invariant if is_sound {
+      every at in kept {
+        rules.has_no_reason(exports, decisions, named, withdraw_final, history, at)
+      }
+    }
+
+    invariant if is_sound {
+      every one in dropped {
+        rules.has_true_reason(exports, decisions, named, withdraw_final, history, one)
+      }
+    }
+
     winner = winners.get(entry_index)
     if reason_to_drop(decisions, winner, withdrawn_by[entry_index]) is some(reason) {
       dropped.push(Dropped { entry_index, reason })
@@ -52,7 +77,18 @@ pub fn settlement_of<Row: Record>(
 
   var open = List<Disagreement>()
   for nth, report in history.disagreements {
+    invariant if is_sound {
+      open == history.disagreements[..nth].filter(
+        done => rules.is_open(exports, named, history, kept, done)
+      )
+    }
+
     is_settled = winners.has(report.entry_index) or withdrawn_by[report.entry_index] is not none
+    prove if is_sound {
+      rules.is_open(exports, named, history, kept, report)
+        == (not is_settled and timings[nth] is not :late_arrival)
+    }
+
     if not is_settled and timings[nth] is not :late_arrival { open.push(report) }
   }
 
@@ -72,12 +108,35 @@ fn find_withdrawn<Row: Record>(
   history: History<Row>,
   timings: [Timing],
   withdraw_final: Bool,
+  exports: ProofOnly<[Export<Row>]>,
 ) -> List<Text?> {
+  spec is_sound = are_timings_of(exports, history, timings)
+
+  claim result.size == history.entries.size
+  claim if is_sound {
+    every at, name in result {
+      name == rules.first_to_withdraw(exports, history, withdraw_final, at, history.disagreements)
+    }
+  }
+
   // One of these may stand for a second row, which the later export says nothing about.
   unconfirmed = Set.of(history.unconfirmed_pairs)
 
   var withdrawn_by: List<Text?> = List.filled(history.entries.size, none)
   for nth, report in history.disagreements {
+    invariant withdrawn_by.size == history.entries.size
+    invariant if is_sound {
+      every index, name in withdrawn_by {
+        name == rules.first_to_withdraw(
+          exports,
+          history,
+          withdraw_final,
+          index,
+          history.disagreements[..nth],
+        )
+      }
+    }
+
     at = report.entry_index
     if timings[nth] is not :vanished or unconfirmed.has(at) or withdrawn_by[at] is not none {
       continue
