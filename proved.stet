@@ -3,7 +3,8 @@
 
 import time { Date }
 import ./columns
-import ./src/exports { first_of_each, has_copy, has_name_clash }
+import ./src/decisions { named_source, named_sources }
+import ./src/exports { first_copy_of, first_of_each, has_copy, has_name_clash }
 import ./stitch { Decision, Export, History, NameClash, Settlement, UnknownRow, Window }
 
 pub data Payment { day: Date, payee: Int, cents: Int, memo: Int, is_pending: Bool }
@@ -64,6 +65,51 @@ pub proof fn adding_an_export_again_changes_nothing(
   }
 
   repeat_is_left_out(exports[..at], again, exports[at..])
+}
+
+pub proof fn adding_an_export_again_settles_the_same(
+  exports: [Export<Payment>],
+  more: [Export<Payment>],
+  again: Export<Payment>,
+  at: Size,
+  window: Window,
+  decisions: [Decision],
+  withdraw_final: Bool,
+) {
+  require at <= exports.size and has_copy(exports[..at], again)
+  require more == exports[..at] + [again] + exports[at..]
+
+  claim if stitch.settle(exports, window, decisions, withdraw_final) returns once {
+    if stitch.settle(more, window, decisions, withdraw_final) returns twice { twice == once }
+  }
+
+  // It doesn't make any decision's row unknown either.
+  claim every decision in decisions {
+    if not has_name_clash(more)
+        and named_source(exports, first_of_each(exports), decision) is some(source) {
+      named_source(more, first_of_each(more), decision) == source
+    }
+  }
+
+  repeat_is_left_out(exports[..at], again, exports[at..])
+  counted = first_of_each(exports)
+  prove first_of_each(more) == counted
+  prove every given in exports { more.has(given) }
+  prove every name: Text {
+    if not has_name_clash(more) and first_copy_of(exports, counted, name) is some(first) {
+      first_copy_of(more, counted, name) == first
+    }
+  }
+
+  prove every decision in decisions {
+    if not has_name_clash(more) and named_source(exports, counted, decision) is some(source) {
+      named_source(more, counted, decision) == source
+    }
+  }
+
+  prove if not has_name_clash(more) and named_sources(exports, counted, decisions) returns once {
+    if named_sources(more, counted, decisions) returns twice { twice == once }
+  }
 }
 
 proof fn repeat_is_left_out(

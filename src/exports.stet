@@ -130,7 +130,7 @@ pub spec fn first_of_each<Row: Record>(exports: [Export<Row>]) -> [Export<Row>] 
   claim every kept in result { exports.has(kept) }
   claim every given in exports { has_copy(result, given) }
   claim has_name_clash(exports) or have_distinct_names(result)
-  claim has_no_repeats(result)
+  claim has_no_repeats(result) and result.size <= exports.size
 
   last = exports.last() else return []
   earlier = exports[..exports.size - 1]
