@@ -94,16 +94,9 @@ pub proof fn adding_an_export_again_settles_the_same(
   repeat_is_left_out(exports[..at], again, exports[at..])
   counted = first_of_each(exports)
   prove first_of_each(more) == counted
-  prove every given in exports { more.has(given) }
   prove every name: Text {
     if not has_name_clash(more) and first_copy_of(exports, counted, name) is some(first) {
       first_copy_of(more, counted, name) == first
-    }
-  }
-
-  prove every decision in decisions {
-    if not has_name_clash(more) and named_source(exports, counted, decision) is some(source) {
-      named_source(more, counted, decision) == source
     }
   }
 

@@ -124,7 +124,6 @@ fn find_withdrawn<Row: Record>(
 
   var withdrawn_by: List<Text?> = List.filled(history.entries.size, none)
   for nth, report in history.disagreements {
-    invariant withdrawn_by.size == history.entries.size
     invariant if is_sound {
       every index, name in withdrawn_by {
         name == rules.first_to_withdraw(

@@ -116,7 +116,6 @@ fn Listers.new(take ranks: List<Rank>) -> Listers {
   ranks.sort_by_int(rank => rank.last_day)
   var last_given = ranks.map(rank => rank.position)
   for at in reverse 1..ranks.size {
-    invariant last_given.size == ranks.size
     invariant every from in 0..ranks.size {
       any nth in from..ranks.size { ranks[nth].position == last_given[from] }
     }

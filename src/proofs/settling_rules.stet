@@ -12,7 +12,6 @@ pub proof fn each_source_has_one_entry<Row: Record>(exports: [Export<Row>], entr
       every source in entry.sources { not entries[earlier].sources.has(source) }
     }
   } by {
-    prove rules.source_row(exports, source) is not none
     given = exports[position_of(exports, source.export_name)]
     row_has_one_entry(entries, given, source.row_index, earlier, at)
   }
@@ -40,8 +39,6 @@ proof fn count_two<T: Exact>(items: [T], first: Int, second: Int, is_wanted: fn(
   require 0 <= first < second < items.size
 
   claim if is_wanted(items[first]) and is_wanted(items[second]) { items.count(is_wanted) >= 2 }
-
-  count_join(items[..second], items[second..], is_wanted)
 }
 
 pub proof fn drop_has_a_cause<Row: Record>(
@@ -62,7 +59,5 @@ pub proof fn drop_has_a_cause<Row: Record>(
   if dropped.reason is :withdrawn(name) {
     report = Disagreement { entry_index: dropped.entry_index, export_name: name, kind: :missing }
     prove history.disagreements.has(report) and withdraws(exports, history, withdraw_final, report)
-    prove every at, given in exports { position_of(exports, given.name) == at }
-    prove shows_it_is_gone(exports, position_of(exports, name), entry)
   }
 }
