@@ -1,5 +1,5 @@
 # stitch
-Joins overlapping exports of records that have no identifiers, such as a bank's downloads. It removes the overlap, and keeps the rows that really did happen twice. You get one history, the sources of each row, the days that aren't covered, and the places where the exports disagree.
+Joins overlapping exports of records that have no identifiers, such as a bank's downloads. It removes the overlap, and keeps the rows that really did happen twice. You get one history, the sources of each row, the days that aren't covered, and the places where the exports disagree. `settle` then says which rows count toward your total.
 
 Add it to your program with `stet add PATH/TO/THIS/FOLDER local/stitch`. It uses no files, clock or network.
 
@@ -81,6 +81,56 @@ Without identifiers, a pair is an inference. If a row's real final form is in no
 - If your bank never changes a row's date, use a window of 0 days, `Window { days_after: 0 }`. No other day's row can then be taken for it.
 - A pair that isn't listed is still an inference. A canceled hold and a later purchase that matches it look just like one purchase.
 
+## Settling disagreements
+A disputed row stays in the history, so a canceled hold would be in its total. `stitch.settle(exports, window, decisions, withdraw_final)` joins the exports, and says which entries count. Only `exports` is required. With `Payment` and `march` as above:
+```stet
+import local/stitch { Decision, Export, Period }
+
+test "the total leaves out a canceled hold and a charge that was corrected" {
+  hold = Payment { day: march(8), payee: "Hotel", cents: 10_000, is_pending: true }
+  wrong = Payment { day: march(5), payee: "Shop", cents: 4000 }
+  right = Payment { day: march(5), payee: "Shop", cents: 3900 }
+  exports = [
+    Export { name: "first", period: Period(march(1), march(10)), rows: [wrong, hold] },
+    Export { name: "second", period: Period(march(1), march(20)), rows: [right] },
+  ]
+
+  // The hold is withdrawn, but a posted row that vanishes is left to you.
+  expect stitch.settle(exports).open.size == 1
+
+  // Save your decisions, and pass them again as you add downloads.
+  decisions = [Decision { export_name: "first", row_index: 0, action: :drop }]
+  settled = stitch.settle(exports, decisions: decisions)
+  expect settled.dropped.map(dropped => dropped.reason) == [:decision(0), :withdrawn("second")]
+  expect settled.kept_rows().sum(payment => payment.cents) == 3900
+
+  // Show these two to your user whenever they aren't empty.
+  expect settled.open == [] and settled.lapsed == []
+}
+```
+An export *lists* an entry if it's among its sources. An entry is **withdrawn** if it's reported missing from an export that's later than every export that lists it. Only provisional entries are withdrawn, unless you set `withdraw_final`. An entry in `unconfirmed_pairs` is never withdrawn, since it may stand for a second row.
+
+A **decision** names an export and a row of it, from 0, and says `:keep` or `:drop`.
+- It applies to the entry that has that row as a source, disputed or not, and overrules withdrawal.
+- It may name an export that's left out as a repeat, which stands for its first copy.
+- It *lapses* if its row is provisional and has been replaced, and then has no effect. So dropping a hold doesn't hide the charge if it posts after all.
+- Of several on one entry that haven't lapsed, the last wins.
+- The first that names no export given, or no row of it, fails the call with `UnknownRow { export_name, row_index }`. A `NameClash` comes before that.
+
+| Field of `Settlement` | What it holds |
+|-|-|
+| `history` | Exactly what `join` gives. Its gaps, possible repeats and unconfirmed pairs still need a look. |
+| `kept` | The indexes of the entries that aren't dropped, ascending. `kept_rows()` returns their rows. |
+| `dropped` | An `entry_index`, ascending, and a `reason`. That's `:decision(index)` for the winning decision, or `:withdrawn(export_name)` for the first export given that withdraws it. |
+| `open` | The disagreements that still need you, in the history's order. It leaves out those whose entry is dropped or has a winning decision, and *late arrivals*: `:missing` ones where some export that lists the entry is later than the one that lacks it. |
+| `lapsed` | The indexes of the lapsed decisions, ascending. |
+
+**The limits:**
+- **Withdrawal trusts your order and your periods.** A file that's cut short, or leaves out pending rows, can withdraw real ones.
+- **A decision names a place in a file, so that file mustn't change.** Keep passing it under the same name, with its rows in the same order.
+- **Among look-alikes, a decision may fall on a twin.** If you drop one of two identical holds and a later export lists just one, the other may be the one that's withdrawn, and then neither is kept.
+- A hold that you keep stays until it's replaced. If its charge isn't paired with it, as when it posts outside the window, both are kept.
+
 ## Naming columns at run time
 If your users choose the fields, `columns` reads a CSV file into rows that you can join.
 ```stet
@@ -117,7 +167,16 @@ These are proved of what `join` returns, for any exports and any window. An expo
 - `unconfirmed_pairs` has exactly the entries that replaced a provisional row whose date isn't fully covered by any export that lists their final row. They're in ascending order, each once.
 - The gaps hold exactly the days that no export fully covers, between the earliest start and the latest end, and each is rightly marked as partly covered or not.
 
-**Where the proofs stop.** They show that each pair matches, is in the window and takes no later export's provisional row, but not that any pair is made, or that it's the right one. A wrong pair could hide a row without being in `unconfirmed_pairs`, and only tests guard against that. Where rows look alike, the exports that list an entry are taken to be its sources. They're for calls that don't panic. They're checked for a sample type of row, and all but the first also for the rows that `columns` reads (proved.stet). They trust your periods and what your `Record` says about each row.
+These are proved of `settle`, for any decisions too, with `withdraw_final` or without it.
+
+- Adding an export again, anywhere after its first copy, gives the same result.
+- It fails with `NameClash` exactly when `join` does, and otherwise exactly when a decision names no row. `UnknownRow` gives the first such decision's name and index.
+- Its history is the one that `join` gives. Each entry is either kept or dropped, never both.
+- An entry is dropped only if a decision says to drop one of its sources, or an export later than all that list it fully covers its date and lacks it.
+- A final row is dropped only if a decision says to drop a final source of it, or `withdraw_final` is set.
+- `kept`, `dropped`, `open` and `lapsed` hold exactly what "Settling disagreements" says, in that order, with one exception. If several exports would withdraw an entry, the one named is proved to be the first in `disagreements`. That it's the first one given is only tested.
+
+**Where the proofs stop.** They show that each pair matches, is in the window and takes no later export's provisional row, but not that any pair is made, or that it's the right one. A wrong pair could hide a row without being in `unconfirmed_pairs`, and only tests guard against that. Where rows look alike, the exports that list an entry are taken to be its sources. They're for calls that don't panic. They're checked for a sample type of row, and all but those about adding an export again also for the rows that `columns` reads (proved.stet). They trust your periods and what your `Record` says about each row.
 
 **Also checked on every call,** whatever the type of row: once rows are merged and paired, each is in exactly one group, and no group has two rows of one export. A bug there would panic. Making the entries from those groups is proved, and isn't checked again.
 
@@ -130,7 +189,8 @@ These are proved of what `join` returns, for any exports and any window. An expo
 | A purchase that a pair hides isn't lost without a warning. | With a simulated bank that cancels nothing, and downloads that may not overlap, the history is never short by more purchases than it has `unconfirmed_pairs`. |
 | `possible_repeats` | Against its rule on generated exports, and against what really happened when days are cut at either end or both. |
 | Which look-alike is merged with which, which version is shown, the order of the other results, that nothing is reported twice, and `:outside_period` | On examples and generated exports. |
+| The kept rows are the ones that really happened, and `kept_rows()` returns them. | With a simulated bank that cancels holds, and downloads that overlap, the kept rows of each finished day are the bank's own. All of `settle` is also compared with a slow model, on generated exports and decisions. |
 | Reading CSV with `columns` | Generated files, with their columns shuffled and padded, have to give the same entries as the rows that they were written from. |
 | `same_sign` | On every two of a list of cells of each kind, with the option and without it. |
-| Speed | test/large.stet joins a million rows, which takes about a second or less. Rows that have lasting fields can take three times as long, and aren't in that script. |
+| Speed | test/large.stet joins a million rows, which takes about a second or less. Rows that have lasting fields can take three times as long, and aren't in that script. It also settles half a million rows with ten thousand decisions. That takes about as long as joining them, or up to twice as long (0.4 s) if every row is withdrawn. |
 | A program can import this without proving anything about its rows | test/importer.sh proves one whose `Record` may panic. |

@@ -63,6 +63,21 @@ test "an unconfirmed pair can be dropped by naming its posted row" {
   expect outcome_of(exports, [drop("b", 0)]) == Outcome { dropped: [decided(0, 0)] }
 }
 
+test "a decision may fall on the twin that's still listed, while the other is withdrawn" {
+  exports = [download("a", days(1, 10), [hold(), hold()]), download("b", days(1, 20), [hold()])]
+  expect outcome_of(exports, [drop("a", 0)])
+    == Outcome { dropped: [decided(0, 0), withdrawn(1, "b")] }
+  expect outcome_of(exports, [drop("a", 1)]) == Outcome { kept: [0], dropped: [decided(1, 0)] }
+}
+
+test "a kept hold is counted beside its charge, if that posts outside the window" {
+  exports = [
+    download("a", days(1, 10), [hold()]),
+    download("b", days(1, 20), [paid(16, "hotel", 10_000)]),
+  ]
+  expect outcome_of(exports, [keep("a", 0)]) == Outcome { kept: [0, 1] }
+}
+
 test "the first decision that names no row fails the call" {
   expect stitch.settle(canceled_hold(), decisions: [
     keep("a", 0),
