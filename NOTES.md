@@ -1,10 +1,10 @@
 # Notes
 
 ## Open questions about the spec
-None.
+- **With `in_date_order`, should the copy of an export that counts be the first one given, or the first by name?** It's the first one given, because of rule 1. Say that "b" has a hold, and "c" has the same period and no rows, so that it withdraws the hold. If a copy of "c" called "a" took its place, adding that copy would bring the hold back. The price is that a folder which has one export under two names can still give different answers when it's listed differently: in the name that's shown, and in which is later, if another export ends alike and has a name between the two.
 
 ## Rules that must always hold
-1. Adding the same export twice changes nothing, in `join` or in `settle`.
+1. Adding the same export twice changes nothing, in `join` or in `settle`, with `in_date_order` or without it.
 2. No row is lost. Each row of each export is a source of exactly one row of the history.
 3. Two rows of one export are never merged, even if they're identical.
 4. The overlap isn't counted twice. A final row appears as often as it does in the export that has it most often.
@@ -13,13 +13,17 @@ None.
 7. Every day from the first export's start to the last one's end is either fully covered or reported as a gap, and never both.
 8. A program that imports the package has nothing to prove about its rows. So write `claim if`, and never `proved require`, in code that `join` or `settle` reaches.
 9. An entry is in `unconfirmed_pairs` exactly when it replaced a provisional row, and no export that lists its final row fully covers the provisional row's date. That goes for exact and loose pairs alike.
-10. A final row never replaces a provisional row that's listed by an export later than the first one given that lists the final row. An export is later than another if it's given after it and its last day isn't earlier, whether or not either ends partway. The other exports that list the final row play no part in this.
-11. `settle` returns exactly the history that `join` does, and each of its entries is either kept or dropped, never both.
+10. A final row never replaces a provisional row that's listed by an export later than the first one taken that lists the final row. An export is later than another if it's taken after it and its last day isn't earlier, whether or not either ends partway. The other exports that list the final row play no part in this.
+11. `settle` returns exactly the history that `join` does with the same `in_date_order`, and each of its entries is either kept or dropped, never both.
 12. An entry is dropped only by a decision, or because an export later than all that list it fully covers its date and lacks it. An export lists an entry if it's among its sources. An entry in `unconfirmed_pairs` is only dropped by a decision.
 13. No final row is dropped unless a decision names a final source of it, or `withdraw_final` is set.
+14. With `in_date_order`, no export is taken before one that ends on an earlier day.
+15. A saved decision names the same row with `in_date_order` as without it.
+16. Without `in_date_order`, exports are taken in the order given, and the option's rules affect no answer.
 
 ## Other rules that a user would notice
-- Two exports are the same if they have the same period and the same rows in the same order, whatever their names. The first one's name and position are the ones that count. So two different slices from the middle of one day count as one export if they list the very same rows, and nothing is put in `possible_repeats`.
+- Two exports are the same if they have the same period and the same rows in the same order, whatever their names. The first one given is the one that counts, by its name and its position, or with `in_date_order` by its name alone. So two different slices from the middle of one day count as one export if they list the very same rows, and nothing is put in `possible_repeats`.
+- With `in_date_order`, exports are taken by last day, then with one that ends partway first, and then by the code points of their names. A call fails just as it would without the option, with the same error.
 - If one export stops partway through a day, another starts partway through it, and both list the same row, the history has it once, and lists it in `possible_repeats`.
 - A disputed row stays in the history, even if it's a provisional row that vanished without a final form, such as a canceled hold. `settle` leaves it there too, and only says whether it's kept.
 - A decision applies to the entry that has its row as a source, and overrules withdrawal. It lapses if that row is provisional and has been replaced. Of the others on one entry, the last wins.
@@ -28,7 +32,7 @@ None.
 - A provisional row is never replaced by a final row of its own export. An export that lists both says that two things happened.
 - An exact match isn't broken up to make two loose ones. If a dinner of 30 is tipped up to 40 while another of 40 is pending, those two may be paired, which can leave the 30 as an extra, provisional entry. It's reported if a later export fully covers its date.
 - Counts alone decide which look-alike is missing. If one export has just the tea, a second just the bun and a third both, the first two rows are merged, and the first export is said to lack the tea. Rows from `columns` are only equal in every field if their spaces and their order of columns are the same too, so reformatting a file can change which one is reported.
-- If a row's other fields differ between exports, it's shown as it is in the export that has the most rows with its date and stable fields. Among equals, that's the one given last.
+- If a row's other fields differ between exports, it's shown as it is in the export that has the most rows with its date and stable fields. Among equals, that's the one taken last.
 - Among rows with the same date and stable fields, those that are equal in every field are merged with each other where they can be, and the rest in order. Exports are lined up one at a time, from the one with the fewest such rows, and each has a row merged with every row so far. So fields that are neither stable nor lasting never change how many entries there are.
 - Within a day, entries are in the order of the exports that they're shown from, and then in that export's own order.
 - Once a provisional row is replaced, its entry has the final row's date, and can only be missing from an export that fully covers that date.
