@@ -7,6 +7,7 @@ import ./src/decisions as deciding
 import ./src/exports as input
 import ./src/gaps
 import ./src/history
+import ./src/order
 import ./src/overlap
 import ./src/pairing
 import ./src/period
@@ -39,9 +40,15 @@ pub type UnknownRow = deciding.UnknownRow
 // Joins exports into one history. Give the oldest download first, since a later export's version of
 // a row is preferred, and an earlier export's final rows don't replace its provisional ones. The
 // rows of an export may be in any order.
-pub fn join<Row: Record>(exports: [Export<Row>], window: Window = Window {}) -> History<Row>
-    fails NameClash {
-  spec counted = input.first_of_each(exports)
+//
+// With `in_date_order`, the exports are taken by last day instead, then with one that ends partway
+// first, and then by name. Of two that are the same, the first one given still counts.
+pub fn join<Row: Record>(
+  exports: [Export<Row>],
+  window: Window = Window {},
+  in_date_order: Bool = false,
+) -> History<Row> fails NameClash {
+  spec counted = order.in_order(input.first_of_each(exports), in_date_order)
 
   claim fails == input.has_name_clash(exports)
   claim if succeeds {
@@ -65,7 +72,7 @@ pub fn join<Row: Record>(exports: [Export<Row>], window: Window = Window {}) -> 
     result.entries.all(entry => rules.replaces_no_later_row(counted, entry))
   }
 
-  distinct = input.without_repeats(exports)
+  distinct = order.in_order(input.without_repeats(exports), in_date_order)
   joined = join_distinct(distinct, window)
   proof rules.no_shortfall_is_hidden(distinct, joined, window)
   proof gaps.same_periods_same_gaps(

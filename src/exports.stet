@@ -141,7 +141,7 @@ pub spec fn has_copy<Row: Record>(exports: [Export<Row>], wanted: Export<Row>) -
   any given in exports { given.period == wanted.period and given.rows == wanted.rows }
 }
 
-// An export is later than another if it's given after it, and its last day isn't earlier.
+// An export is later than another if it's taken after it, and its last day isn't earlier.
 pub spec fn is_later<Row: Record>(exports: [Export<Row>], at: Int, other: Int) -> Bool {
   0 <= other < at < exports.size
     and exports[at].period.last.day_number() >= exports[other].period.last.day_number()

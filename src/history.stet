@@ -25,7 +25,7 @@ pub data History<Row> {
   unconfirmed_pairs: List<Size>,
 }
 
-// One thing that happened. Its sources are in the order in which their exports were given, and
+// One thing that happened. Its sources are in the order in which their exports were taken, and
 // include any provisional rows that it replaced.
 pub data Entry<Row> { row: Row, sources: List<Source> }
 

@@ -308,7 +308,7 @@ fn possible_links<Row: Record>(
 }
 
 // Two rows are separate things if the provisional one is in a later export than the first that has
-// the final one, or if an export has both. An export that's given after another but ends sooner
+// the final one, or if an export has both. An export that's taken after another but ends sooner
 // isn't later, since it may be an old download.
 fn are_separate<Row: Record>(exports: [Export<Row>], provisional: Batch, final: Batch) -> Bool {
   first = final.export_indexes[0]
