@@ -92,17 +92,22 @@ pub fn settle<Row: Record>(
   window: Window = Window {},
   decisions: [Decision] = [],
   withdraw_final: Bool = false,
+  in_date_order: Bool = false,
 ) -> Settlement<Row> fails NameClash | UnknownRow {
-  spec counted = input.first_of_each(exports)
-  spec rows = decisions.filter_map(decision => deciding.named_source(exports, counted, decision))
+  spec firsts = input.first_of_each(exports)
+  spec counted = order.in_order(firsts, in_date_order)
+  spec rows = decisions.filter_map(decision => deciding.named_source(exports, firsts, decision))
 
   claim (fails NameClash) == input.has_name_clash(exports)
   claim if fails UnknownRow(unknown) {
-    deciding.is_first_unknown(exports, counted, decisions, unknown)
+    deciding.is_first_unknown(exports, firsts, decisions, unknown)
   }
 
   claim if succeeds { rows.size == decisions.size }
-  claim if succeeds and join(exports, window) returns alone { result.history == alone }
+  claim if succeeds and join(exports, window, in_date_order) returns alone {
+    result.history == alone
+  }
+
   claim if succeeds { settling_rules.keeps_or_drops_each_entry(result) }
   claim if succeeds {
     settling_rules.drops_what_it_should(counted, decisions, rows, withdraw_final, result)
@@ -120,8 +125,9 @@ pub fn settle<Row: Record>(
     }
   }
 
-  distinct = input.without_repeats(exports)
-  named = deciding.named_sources(exports, distinct, decisions)
+  as_given = input.without_repeats(exports)
+  named = deciding.named_sources(exports, as_given, decisions)
+  distinct = order.in_order(as_given, in_date_order)
   joined = join_distinct(distinct, window)
   prove named == rows
   proof settling_rules.each_source_has_one_entry(distinct, joined.entries)

@@ -1,13 +1,20 @@
 // Examples of taking exports in date order.
 
-import stitch { Export, NameClash }
-import ./samples { Payment, days, download, paid, rows_of, sources_of }
+import stitch { Decision, Export, NameClash, UnknownRow }
+import ./samples {
+  Outcome, Payment, days, decided, download, drop, hold, keep, missing, outcome_of, paid, rows_of,
+  sources_of, withdrawn,
+}
 
 // The order in which the exports are taken, as shown by the sources of a row that they all list.
 fn order_taken(exports: [Export<Payment>]) -> List<Text> {
   listing = exports.map(given => Export { ..given, rows: [paid(1, "cafe", memo: given.name)] })
   history = stitch.join(listing, in_date_order: true)
   history.entries[0].sources.map(source => copy source.export_name)
+}
+
+fn outcome_by_date(exports: [Export<Payment>], decisions: [Decision] = []) -> Outcome {
+  outcome_of(exports, decisions, in_date_order: true)
 }
 
 test "exports are taken by last day, then with one that ends partway first, and then by name" {
@@ -74,9 +81,11 @@ test "the name clash that's reported is the first one given" {
     download("x", days(1, 6), []),
   ]
   expect stitch.join(exports, in_date_order: true) fails NameClash { name: "y" }
+  expect stitch.settle(exports, in_date_order: true) fails NameClash { name: "y" }
 }
 
 test "no exports at all give an empty history" {
+  expect outcome_by_date([]) == Outcome {}
   expect stitch.join(List<Export<Payment>>(), in_date_order: true) == stitch.History<Payment> {
     entries: [],
     gaps: [],
@@ -84,4 +93,91 @@ test "no exports at all give an empty history" {
     possible_repeats: [],
     unconfirmed_pairs: [],
   }
+}
+
+test "a canceled hold is withdrawn even if the newer export is given first" {
+  exports = [download("b", days(1, 20), []), download("a", days(1, 10), [hold()])]
+  expect outcome_by_date(exports) == Outcome { dropped: [withdrawn(0, "b")] }
+  expect outcome_of(exports) == Outcome { kept: [0], open: [missing(0, "b")] }
+}
+
+test "disagreements and the export that's named for a withdrawal go by date order" {
+  a = download("a", days(1, 10), [hold()])
+  b = download("b", days(1, 20), [])
+  c = download("c", days(1, 25), [])
+  exports = each([a, b, c], [a, c, b], [b, a, c], [b, c, a], [c, a, b], [c, b, a])
+  expect stitch.join(exports, in_date_order: true).disagreements
+    == [missing(0, "b"), missing(0, "c")]
+  expect outcome_by_date(exports) == Outcome { dropped: [withdrawn(0, "b")] }
+}
+
+test "the export that ends later withdraws a hold, whatever its name and its start" {
+  exports = [download("a", days(1, 20), []), download("z", days(5, 10), [hold()])]
+  expect outcome_by_date(exports) == Outcome { dropped: [withdrawn(0, "a")] }
+}
+
+test "a hold in an export that ends partway is replaced by the one that has the whole day" {
+  charge = paid(9, "hotel", 10_000)
+  exports = [
+    download("a", days(1, 10), [charge]),
+    download("z", days(1, 10, ends_partway: true), [hold()]),
+  ]
+  history = stitch.join(exports, in_date_order: true)
+  expect rows_of(history) == [charge] and sources_of(history) == ["z0 a0"]
+  expect outcome_by_date(exports) == Outcome { kept: [0] }
+
+  expect stitch.join(exports).entries.size == 2
+  expect outcome_of(exports) == Outcome { kept: [0, 1], open: [missing(1, "z")] }
+}
+
+fn ending_alike(empty_name: Str, holding_name: Str) -> List<Export<Payment>> {
+  [download(empty_name, days(1, 10), []), download(holding_name, days(5, 10), [hold()])]
+}
+
+test "between exports that end alike, the name decides which is later" {
+  expect outcome_by_date(ending_alike("card 2", "card 10"))
+    == Outcome { dropped: [withdrawn(0, "card 2")] }
+  expect outcome_by_date(ending_alike("a", "B")) == Outcome { dropped: [withdrawn(0, "a")] }
+  expect outcome_by_date(ending_alike("card 10", "card 2")) == Outcome { kept: [0] }
+}
+
+fn corrected_shop() -> List<Export<Payment>> {
+  [
+    download("b", days(1, 20), [paid(5, "shop", 3900)]),
+    download("a", days(1, 10), [hold(), paid(5, "shop", 4000)]),
+  ]
+}
+
+test "rows keep their places, and decisions keep their order and indexes" {
+  expect rows_of(stitch.join(corrected_shop(), in_date_order: true))
+    == [paid(5, "shop", 4000), paid(5, "shop", 3900), hold()]
+  expect outcome_by_date(corrected_shop(), [keep("b", 0), drop("a", 1)])
+    == Outcome { kept: [1], dropped: [decided(0, 1), withdrawn(2, "b")] }
+}
+
+test "the unknown row that's reported is the first decision's" {
+  decisions = [keep("b", 5), keep("a", 7)]
+  expect stitch.settle(
+    corrected_shop(),
+    decisions: decisions,
+    in_date_order: true,
+  ) fails UnknownRow { export_name: "b", row_index: 5 }
+}
+
+test "a repeat whose name sorts sooner doesn't bring a hold back" {
+  exports = [download("b", days(1, 10), [hold()]), download("c", days(1, 10), [])]
+  again = download("a", days(1, 10), [])
+  expect outcome_by_date(exports + [again]) == Outcome { dropped: [withdrawn(0, "c")] }
+
+  // If it's given before the other copy, it's the one that counts.
+  expect outcome_by_date([again] + exports) == Outcome { kept: [0] }
+}
+
+test "a decision may name either copy of a repeat" {
+  exports = [
+    download("c", days(1, 20), []),
+    download("b", days(1, 10), [hold()]),
+    download("a", days(1, 10), [hold()]),
+  ]
+  expect outcome_by_date(exports, [keep(each("a", "b"), 0)]) == Outcome { kept: [0] }
 }

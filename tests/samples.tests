@@ -1,6 +1,6 @@
 // Short ways to write the tests' inputs.
 
-import stitch { Decision, Disagreement, Dropped, Export, History, Period }
+import stitch { Decision, Disagreement, Dropped, Export, History, Period, Window }
 import time { Date }
 
 pub fn march(day: Int) -> Date { Date.of(2026, 3, day) else panic("March has no such day") }
@@ -84,9 +84,10 @@ pub fn outcome_of(
   exports: [Export<Payment>],
   decisions: [Decision] = [],
   withdraw_final: Bool = false,
+  in_date_order: Bool = false,
 ) -> Outcome {
-  settled = stitch.settle(exports, decisions: decisions, withdraw_final: withdraw_final)
-  expect settled.history == stitch.join(exports)
+  settled = stitch.settle(exports, Window {}, decisions, withdraw_final, in_date_order)
+  expect settled.history == stitch.join(exports, Window {}, in_date_order)
   Outcome {
     kept: settled.kept,
     dropped: settled.dropped,
