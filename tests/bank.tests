@@ -135,3 +135,27 @@ test "when the bank cancels holds, the kept rows of each finished day are the on
     expect settled.open == []
   }
 }
+
+test "in date order, a shuffled folder of downloads gives the rows that the bank now shows" (
+  seed: u64,
+  is_redated: Bool,
+) {
+  var rng = random.new(seed)
+  purchases = List.filled_by(rng.below(60), _ => purchase(edit rng, is_redated))
+  holds = List.filled_by(rng.below(20), _ => purchase(edit rng, is_redated))
+
+  var folder = List<Export<Payment>>(), now = 24
+  while now < 26 * 24 {
+    // There's at most one download a day, so the names don't have to say which is newer.
+    first_day = max(1, now / 24 - 4 - rng.below(5))
+    now += 24 + rng.below(4 * 24)
+    shown = purchases + holds.filter(held => now < held.settled)
+    folder.push(statement(shown, first_day, now))
+    rng.shuffle(edit folder)
+
+    settled = stitch.settle(folder, in_date_order: true)
+    expect counts(settled.kept_rows().filter(row => row.day < now / 24))
+      == counts(statement(shown, 1, now).rows.filter(row => row.day < now / 24))
+    expect settled.open == []
+  }
+}

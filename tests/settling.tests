@@ -1,5 +1,6 @@
 // Checks `settle` on arbitrary exports and decisions, against its rules and a slow model.
 
+import random
 import stitch { Decision, Disagreement, Entry, Export, Settlement }
 import ./arbitrary { Drawn, Joined, joined }
 import ./samples { Payment, decided, withdrawn }
@@ -130,4 +131,62 @@ test "adding the exports again changes nothing, whichever copies the decisions n
 
 fn again(given: Export<Payment>) -> Export<Payment> {
   Export { ..given, name: "{given.name} again" }
+}
+
+fn is_taken_before(a: Export<Payment>, b: Export<Payment>) -> Bool {
+  if a.period.last != b.period.last { return a.period.last < b.period.last }
+  if a.period.ends_partway != b.period.ends_partway { return a.period.ends_partway }
+  a.name.char_list().map(char => Int(char)) < b.name.char_list().map(char => Int(char))
+}
+
+fn ordered_slowly(exports: [Export<Payment>]) -> List<Export<Payment>> {
+  var ordered = List<Export<Payment>>()
+  for given in exports {
+    ordered.insert(ordered.count(one => is_taken_before(one, given)), given)
+  }
+
+  ordered
+}
+
+test "in date order, shuffled exports agree with the slow model on exports that are in order" (
+  drawn: Drawn,
+  picks: List<DrawnDecision>,
+  withdraw_final: Bool,
+  seed: u64,
+) {
+  call = Call(drawn, picks.first_items(each(0, 2, picks.size)), withdraw_final)
+  Joined { exports, window, .. } = call.run
+  model = Call { ..call, run: Joined(ordered_slowly(exports), window) }.settle_slowly()
+
+  var rng = random.new(seed), shuffled = copy exports
+  rng.shuffle(edit shuffled)
+  expect stitch.join(shuffled, window, in_date_order: true) == model.history
+  expect stitch.settle(shuffled, window, call.decisions, withdraw_final, true) == model
+
+  // Each copy's name sorts before all of the first copies' names, or after them.
+  prefix = if rng.below(2) == 0 { "(copy) " } else { "copy " }
+  more = shuffled + exports.map(given => Export { ..given, name: "{prefix}{given.name}" })
+  renamed =
+    call.decisions.map(made => Decision { ..made, export_name: "{prefix}{made.export_name}" })
+  expect stitch.join(more, window, in_date_order: true) == model.history
+  expect stitch.settle(more, window, renamed, withdraw_final, true) == model
+}
+
+fn failure_of(exports: [Export<Payment>], decisions: [Decision], in_date_order: Bool) -> Text? {
+  _ = stitch.settle(exports, decisions: decisions, in_date_order: in_date_order) catch e {
+    return match e {
+      stitch.NameClash(clash) => "clash of {clash.name}"
+      stitch.UnknownRow(unknown) => "row {unknown.row_index} of {unknown.export_name}"
+    }
+  }
+
+  none
+}
+
+test "in date order, a call fails just as it does in the order given" (drawn: Drawn, seed: u64) {
+  // With few names, some of them clash, and some of the decisions name no row.
+  var rng = random.new(seed), exports = copy joined(drawn).exports.first_items(each(3, 6))
+  for edit given in exports { given.name = "{rng.below(5)}" }
+  decisions = List.filled_by(rng.below(3), _ => samples.keep("{rng.below(5)}", rng.below(3)))
+  expect failure_of(exports, decisions, true) == failure_of(exports, decisions, false)
 }
