@@ -1,5 +1,6 @@
 // Times join and settle on large inputs of several shapes, and checks the size of each result.
 
+import random
 import stitch { Decision, Export, Period }
 import time { Date }
 
@@ -113,9 +114,28 @@ fn measure_settling(title: Str, exports: [Export<Row>], kept: Int, open: Int) {
   if settling > joining * 3 + 2s { panic("settling took too long") }
 }
 
+// The exports have to be in date order already.
+fn measure_shuffled(title: Str, exports: [Export<Row>]) {
+  var rng = random.new(1), shuffled = copy exports
+  rng.shuffle(edit shuffled)
+  decisions = many_drops(exports)
+
+  start = Clock.monotonic()
+  as_given = stitch.settle(exports, decisions: decisions)
+  halfway = Clock.monotonic()
+  by_date = stitch.settle(shuffled, decisions: decisions, in_date_order: true)
+  (in_order, out_of_order) = (halfway - start, Clock.monotonic() - halfway)
+  if by_date != as_given { panic("shuffling changed the settlement") }
+
+  Console.print("{title}: settled in {in_order.ms()} ms in order, {out_of_order.ms()} ms shuffled")
+  if out_of_order > in_order * 2 + 2s { panic("putting the exports in order took too long") }
+}
+
 fn main() {
   measure("monthly for ten years", rolling(3600, step: 30, length: 90, rows_per_day: 100), 360_000)
-  measure("daily for ten years", rolling(3600, step: 1, length: 30, rows_per_day: 10), 36_000)
+  daily = rolling(3600, step: 1, length: 30, rows_per_day: 10)
+  measure("daily for ten years", daily, 36_000)
+  measure_shuffled("daily for ten years", daily)
   measure("look-alikes that become final one export at a time", polled(1500), 1500)
 
   count = 50_000
