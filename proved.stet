@@ -16,14 +16,20 @@ pub Payment is stitch.Record {
   fn lasting_fields(self) -> Int? { @payee }
 }
 
-pub fn join_payments(exports: [Export<Payment>], window: Window) -> History<Payment>
-    fails NameClash {
-  stitch.join(exports, window)
+pub fn join_payments(
+  exports: [Export<Payment>],
+  window: Window,
+  in_date_order: Bool,
+) -> History<Payment> fails NameClash {
+  stitch.join(exports, window, in_date_order)
 }
 
-pub fn join_csv_rows(exports: [Export<columns.Row>], window: Window) -> History<columns.Row>
-    fails NameClash {
-  stitch.join(exports, window)
+pub fn join_csv_rows(
+  exports: [Export<columns.Row>],
+  window: Window,
+  in_date_order: Bool,
+) -> History<columns.Row> fails NameClash {
+  stitch.join(exports, window, in_date_order)
 }
 
 pub fn settle_payments(
@@ -31,8 +37,9 @@ pub fn settle_payments(
   window: Window,
   decisions: [Decision],
   withdraw_final: Bool,
+  in_date_order: Bool,
 ) -> Settlement<Payment> fails NameClash | UnknownRow {
-  stitch.settle(exports, window, decisions, withdraw_final)
+  stitch.settle(exports, window, decisions, withdraw_final, in_date_order)
 }
 
 pub fn settle_csv_rows(
@@ -40,8 +47,9 @@ pub fn settle_csv_rows(
   window: Window,
   decisions: [Decision],
   withdraw_final: Bool,
+  in_date_order: Bool,
 ) -> Settlement<columns.Row> fails NameClash | UnknownRow {
-  stitch.settle(exports, window, decisions, withdraw_final)
+  stitch.settle(exports, window, decisions, withdraw_final, in_date_order)
 }
 
 // The repeat may be anywhere in the list. Of two exports that are the same, it's the later one.
@@ -51,12 +59,13 @@ pub proof fn adding_an_export_again_changes_nothing(
   again: Export<Payment>,
   at: Size,
   window: Window,
+  in_date_order: Bool,
 ) {
   require at <= exports.size and has_copy(exports[..at], again)
   require more == exports[..at] + [again] + exports[at..]
 
-  claim if stitch.join(exports, window) returns once {
-    if stitch.join(more, window) returns twice { twice == once }
+  claim if stitch.join(exports, window, in_date_order) returns once {
+    if stitch.join(more, window, in_date_order) returns twice { twice == once }
   }
 
   // Under its own name or a new one, it doesn't cause a refusal either.
@@ -75,12 +84,15 @@ pub proof fn adding_an_export_again_settles_the_same(
   window: Window,
   decisions: [Decision],
   withdraw_final: Bool,
+  in_date_order: Bool,
 ) {
   require at <= exports.size and has_copy(exports[..at], again)
   require more == exports[..at] + [again] + exports[at..]
 
-  claim if stitch.settle(exports, window, decisions, withdraw_final) returns once {
-    if stitch.settle(more, window, decisions, withdraw_final) returns twice { twice == once }
+  claim if stitch.settle(exports, window, decisions, withdraw_final, in_date_order) returns once {
+    if stitch.settle(more, window, decisions, withdraw_final, in_date_order) returns twice {
+      twice == once
+    }
   }
 
   // It doesn't make any decision's row unknown either.
