@@ -4,7 +4,8 @@
 import time { Date }
 import ./columns
 import ./src/decisions { named_source, named_sources }
-import ./src/exports { first_copy_of, first_of_each, has_copy, has_name_clash }
+import ./src/exports { first_copy_of, first_of_each, has_copy, has_name_clash, have_distinct_names }
+import ./src/order { goes_before, in_order }
 import ./stitch { Decision, Export, History, NameClash, Settlement, UnknownRow, Window }
 
 pub data Payment { day: Date, payee: Int, cents: Int, memo: Int, is_pending: Bool }
@@ -130,5 +131,115 @@ proof fn repeat_is_left_out(
     between = later[..later.size - 1]
     repeat_is_left_out(earlier, again, between)
     prove has_copy(earlier + [again] + between, last) == has_copy(earlier + between, last)
+  }
+}
+
+// If one export is there under two names, the order given does decide which of them counts.
+pub proof fn in_date_order_shuffling_changes_nothing(
+  exports: [Export<Payment>],
+  shuffled: [Export<Payment>],
+  window: Window,
+  decisions: [Decision],
+  withdraw_final: Bool,
+) {
+  require is_permutation(shuffled, exports) and has_no_renamed_copy(exports)
+
+  claim if stitch.join(exports, window, true) returns once {
+    if stitch.join(shuffled, window, true) returns again { again == once }
+  }
+
+  claim if stitch.settle(exports, window, decisions, withdraw_final, true) returns once {
+    if stitch.settle(shuffled, window, decisions, withdraw_final, true) returns again {
+      again == once
+    }
+  }
+
+  prove has_name_clash(shuffled) == has_name_clash(exports)
+
+  if not has_name_clash(exports) {
+    firsts = first_of_each(exports)
+    others = first_of_each(shuffled)
+    prove every given in exports { shuffled.has(given) }
+    prove every given in shuffled { exports.has(given) }
+    prove has_no_renamed_copy(shuffled)
+    prove every given in exports { firsts.has(given) }
+    prove every given in shuffled { others.has(given) }
+    prove every given in firsts { others.has(given) }
+    prove every given in others { firsts.has(given) }
+    has_one_date_order(firsts, others, in_order(firsts, true), in_order(others, true))
+    prove every decision in decisions {
+      named_source(exports, firsts, decision) == named_source(shuffled, others, decision)
+    } by {
+      names_the_same_row(exports, shuffled, decision)
+    }
+
+    prove if named_sources(exports, firsts, decisions) returns once {
+      if named_sources(shuffled, others, decisions) returns again { again == once }
+    }
+  }
+}
+
+proof fn has_one_date_order(
+  firsts: [Export<Payment>],
+  others: [Export<Payment>],
+  a: [Export<Payment>],
+  b: [Export<Payment>],
+) {
+  require firsts.all(given => others.has(given)) and others.all(given => firsts.has(given))
+  require is_permutation(a, firsts) and a.sorted(goes_before) and have_distinct_names(a)
+  require is_permutation(b, others) and b.sorted(goes_before) and have_distinct_names(b)
+
+  claim a == b
+
+  prove every given in a { firsts.has(given) }
+  prove every given in b { others.has(given) }
+  prove every given in firsts { a.has(given) }
+  prove every given in others { b.has(given) }
+  prove every given in a { b.has(given) }
+  prove every given in b { a.has(given) }
+
+  same_members_sorted(a, b, goes_before)
+}
+
+proof fn names_the_same_row(
+  exports: [Export<Payment>],
+  shuffled: [Export<Payment>],
+  decision: Decision,
+) {
+  require not has_name_clash(exports) and has_no_renamed_copy(exports)
+  require exports.all(given => shuffled.has(given)) and shuffled.all(given => exports.has(given))
+
+  spec firsts = first_of_each(exports)
+  spec others = first_of_each(shuffled)
+
+  claim named_source(exports, firsts, decision) == named_source(shuffled, others, decision)
+
+  if exports.first_where(given => given.name == decision.export_name) is some(named) {
+    prove shuffled.first_where(given => given.name == decision.export_name) == named
+    prove first_copy_of(exports, firsts, named.name) is some(at) and firsts[at] == named
+    prove first_copy_of(shuffled, others, named.name) is some(at) and others[at] == named
+  }
+}
+
+spec fn has_no_renamed_copy(exports: [Export<Payment>]) -> Bool {
+  every a in exports {
+    every b in exports {
+      if a.period == b.period and a.rows == b.rows { a.name == b.name }
+    }
+  }
+}
+
+pub proof fn date_order_fails_in_the_same_way(
+  exports: [Export<Payment>],
+  window: Window,
+  decisions: [Decision],
+  withdraw_final: Bool,
+) {
+  claim if stitch.join(exports, window, false) fails NameClash(clash) {
+    stitch.join(exports, window, true) fails NameClash(same) and same == clash
+  }
+
+  claim if stitch.settle(exports, window, decisions, withdraw_final, false) fails error {
+    stitch.settle(exports, window, decisions, withdraw_final, true) fails same and same == error
   }
 }
