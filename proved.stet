@@ -159,13 +159,9 @@ pub proof fn in_date_order_shuffling_changes_nothing(
   if not has_name_clash(exports) {
     firsts = first_of_each(exports)
     others = first_of_each(shuffled)
-    prove every given in exports { shuffled.has(given) }
-    prove every given in shuffled { exports.has(given) }
     prove has_no_renamed_copy(shuffled)
     prove every given in exports { firsts.has(given) }
     prove every given in shuffled { others.has(given) }
-    prove every given in firsts { others.has(given) }
-    prove every given in others { firsts.has(given) }
     has_one_date_order(firsts, others, in_order(firsts, true), in_order(others, true))
     prove every decision in decisions {
       named_source(exports, firsts, decision) == named_source(shuffled, others, decision)
@@ -190,13 +186,6 @@ proof fn has_one_date_order(
   require is_permutation(b, others) and b.sorted(goes_before) and have_distinct_names(b)
 
   claim a == b
-
-  prove every given in a { firsts.has(given) }
-  prove every given in b { others.has(given) }
-  prove every given in firsts { a.has(given) }
-  prove every given in others { b.has(given) }
-  prove every given in a { b.has(given) }
-  prove every given in b { a.has(given) }
 
   same_members_sorted(a, b, goes_before)
 }
