@@ -41,7 +41,7 @@ test "both coffees are kept, and the bus fare is counted once" {
 demo/main.stet is a whole program, which reads CSV and prints every part of the result.
 
 ## What you pass in
-`stitch.join(exports, window)` takes the exports, oldest download first. It fails with `NameClash` if two different ones have the same name.
+`stitch.join(exports, window, in_date_order)` takes the exports in the order given, so give the oldest download first, or set `in_date_order` (below). It fails with `NameClash` if two different ones have the same name.
 
 A `Period` includes its first and last days. Say `ends_partway` if the export was downloaded on its last day, and `starts_partway` if it was cut down to its latest rows.
 
@@ -66,12 +66,12 @@ The window is optional. By default a final row may be dated up to 7 days after i
 | `unconfirmed_pairs` | The indexes, in ascending order, of entries that may each hide a row. Each replaced a provisional row, and no export that lists its final row fully covers the provisional row's date. |
 
 ## How it decides
-1. An export with the same period and rows as an earlier one is left out.
+1. An export with the same period and rows as one given before it is left out.
 2. Rows with the same date and stable fields are counted in each export, provisional and final ones separately. The largest count is how many there were.
 3. Provisional rows are paired with final rows in the window that have the same stable fields. It makes as many pairs as it can, and prefers close dates. The rest are then paired by their lasting fields, and an exact match gives up the closest date if that makes room for another pair. An exact match is never broken up for two loose ones. Rows that one export lists side by side are never paired.
-4. A final row doesn't replace a provisional row that's listed by an export *later* than the first one given that lists the final row. An export is later than another if it's given after it and its last day isn't earlier, whether or not either ends partway.
+4. A final row doesn't replace a provisional row that's listed by an export *later* than the first one taken that lists the final row. An export is later than another if it's taken after it and its last day isn't earlier, whether or not either ends partway.
 
-**That goes by your order and your periods,** since `join` can't tell when a file was really downloaded. If two exports end on the same day and you give the newer one first, a purchase that became final between them is counted twice. And a newer download that ends sooner isn't later, so an older final row can still replace its provisional one.
+**That goes by your order and your periods,** since `join` can't tell when a file was really downloaded. If two exports end on the same day and the newer one is taken first, a purchase that became final between them is counted twice. And a newer download that ends sooner isn't later, so an older final row can still replace its provisional one.
 
 Without identifiers, a pair is an inference. If a row's real final form is in no export, a later look-alike may be taken for it, and the history is then one row short. That can happen without any gap, so check `unconfirmed_pairs`.
 
@@ -82,7 +82,7 @@ Without identifiers, a pair is an inference. If a row's real final form is in no
 - A pair that isn't listed is still an inference. A canceled hold and a later purchase that matches it look just like one purchase.
 
 ## Settling disagreements
-A disputed row stays in the history, so a canceled hold would be in its total. `stitch.settle(exports, window, decisions, withdraw_final)` joins the exports, and says which entries count. Only `exports` is required. With `Payment` and `march` as above:
+A disputed row stays in the history, so a canceled hold would be in its total. `stitch.settle(exports, window, decisions, withdraw_final, in_date_order)` joins the exports, and says which entries count. Only `exports` is required. With `Payment` and `march` as above:
 ```stet
 import local/stitch { Decision, Export, Period }
 
@@ -119,9 +119,9 @@ A **decision** names an export and a row of it, from 0, and says `:keep` or `:dr
 
 | Field of `Settlement` | What it holds |
 |-|-|
-| `history` | Exactly what `join` gives. Its gaps, possible repeats and unconfirmed pairs still need a look. |
+| `history` | Exactly what `join` gives with the same `in_date_order`. Its gaps, possible repeats and unconfirmed pairs still need a look. |
 | `kept` | The indexes of the entries that aren't dropped, ascending. `kept_rows()` returns their rows. |
-| `dropped` | An `entry_index`, ascending, and a `reason`. That's `:decision(index)` for the winning decision, or `:withdrawn(export_name)` for the first export given that withdraws it. |
+| `dropped` | An `entry_index`, ascending, and a `reason`. That's `:decision(index)` for the winning decision, or `:withdrawn(export_name)` for the first export taken that withdraws it. |
 | `open` | The disagreements that still need you, in the history's order. It leaves out those whose entry is dropped or has a winning decision, and *late arrivals*: `:missing` ones where some export that lists the entry is later than the one that lacks it. |
 | `lapsed` | The indexes of the lapsed decisions, ascending. |
 
@@ -130,6 +130,33 @@ A **decision** names an export and a row of it, from 0, and says `:keep` or `:dr
 - **A decision names a place in a file, so that file mustn't change.** Keep passing it under the same name, with its rows in the same order.
 - **Among look-alikes, a decision may fall on a twin.** If you drop one of two identical holds and a later export lists just one, the other may be the one that's withdrawn, and then neither is kept.
 - A hold that you keep stays until it's replaced. If its charge isn't paired with it, as when it posts outside the window, both are kept.
+
+## Downloads in no particular order
+If you read your downloads from a folder, set `in_date_order` on `join` or `settle`. It's false by default. With `Payment` and `march` as above:
+```stet
+import local/stitch { Export, Period }
+
+test "a canceled hold is withdrawn, though the newer download is listed first" {
+  hold = Payment { day: march(8), payee: "Hotel", cents: 10_000, is_pending: true }
+  exports = [
+    Export { name: "newer", period: Period(march(1), march(20)), rows: List<Payment>() },
+    Export { name: "older", period: Period(march(1), march(10)), rows: [hold] },
+  ]
+
+  expect stitch.settle(exports, in_date_order: true).kept_rows() == []
+  expect stitch.settle(exports).kept_rows() == [hold]
+}
+```
+The exports are then taken in this order, in which the start of a period plays no part:
+1. By last day, earliest first.
+2. If that's the same, one that ends partway comes before one that doesn't.
+3. Then by name, comparing Unicode code points from the left. So "10" is before "2", "B" is before "a", and "card" is before "card 2".
+
+That decides which export is later, which version of a row is shown, the order of a day's entries, of sources and of disagreements, and which export is named for a withdrawal. Rows keep their places in their exports, and your decisions keep their order and indexes. A call fails just as it would without the option.
+
+**The limits:**
+- **Periods and names only suggest when a file was downloaded.** A fresh download of an old period is taken for an old one, and between two that end alike, the name decides.
+- **If one export is there under two names, the one given first counts,** so that adding a copy never changes anything. Its name is the one that's shown and sorted by, which can change the total if another export ends alike and has a name between the two. To get the same answer on every machine from such a folder, sort its list of files first, or delete the copy.
 
 ## Naming columns at run time
 If your users choose the fields, `columns` reads a CSV file into rows that you can join.
@@ -154,29 +181,36 @@ Cells are compared as text, so 3.5 and 3.50 differ. For dates in another format,
 `same_sign` is optional, and keeps a refund from replacing a pending charge. Rows are then paired by their lasting columns only if their cells in that column are of the same kind: blank, negative (holding `-`, `−` or `(` anywhere), or anything else. **Marks such as CR aren't read.** Exact matches ignore the option, and it never pairs rows whose lasting columns are all blank.
 
 ## What's proved
-These are proved of what `join` returns, for any exports and any window. An export that repeats an earlier one isn't counted. Rows *look alike* if they have the same date and stable fields, and are both final or both provisional.
+These are proved of what `join` returns, for any exports and any window, with `in_date_order` or without it. An export that repeats an earlier one isn't counted. Rows *look alike* if they have the same date and stable fields, and are both final or both provisional.
 
 - Adding an export again, anywhere after its first copy, gives the same result.
 - `join` fails exactly when two different exports share a name.
 - Each row of each export is a source of exactly one entry, and each source is a real row. No entry has two rows of one export.
 - The overlap is counted once. A final row appears as often as in the export that has it most often. So does a provisional row, if you include the entries that replaced it.
 - An entry shows one of its sources, and the others look like that one, apart from at most one provisional row that it replaced, which several exports may list. The entry is then final, is within the window, and has that row's stable or lasting fields.
-- A final row never replaces a provisional row that's listed by an export later than the first one given that lists the final row.
+- A final row never replaces a provisional row that's listed by an export later than the first one taken that lists the final row.
 - An entry is reported as missing from exactly the exports that fully cover its date and aren't among its sources.
 - Only a pair can excuse a missing row. If an export fully covers a row's date, it gets one report for each copy that it has fewer than the export with the most. It's let off at most one for each of its provisional rows that could become that row, or for each entry that the row could become.
 - `unconfirmed_pairs` has exactly the entries that replaced a provisional row whose date isn't fully covered by any export that lists their final row. They're in ascending order, each once.
 - The gaps hold exactly the days that no export fully covers, between the earliest start and the latest end, and each is rightly marked as partly covered or not.
 
-These are proved of `settle`, for any decisions too, with `withdraw_final` or without it.
+These are proved of `settle`, for any decisions too, with or without each of `withdraw_final` and `in_date_order`.
 
 - Adding an export again, anywhere after its first copy, gives the same result.
 - It fails with `NameClash` exactly when `join` does, and otherwise exactly when a decision names no row. `UnknownRow` gives the first such decision's name and index.
 - Its history is the one that `join` gives. Each entry is either kept or dropped, never both.
 - An entry is dropped only if a decision says to drop one of its sources, or an export later than all that list it fully covers its date and lacks it.
 - A final row is dropped only if a decision says to drop a final source of it, or `withdraw_final` is set.
-- `kept`, `dropped`, `open` and `lapsed` hold exactly what "Settling disagreements" says, in that order, with one exception. If several exports would withdraw an entry, the one named is proved to be the first in `disagreements`. That it's the first one given is only tested.
+- `kept`, `dropped`, `open` and `lapsed` hold exactly what "Settling disagreements" says, in that order, with one exception. If several exports would withdraw an entry, the one named is proved to be the first in `disagreements`. That it's the first one taken is only tested.
 
-**Where the proofs stop.** They show that each pair matches, is in the window and takes no later export's provisional row, but not that any pair is made, or that it's the right one. A wrong pair could hide a row without being in `unconfirmed_pairs`, and only tests guard against that. Where rows look alike, the exports that list an entry are taken to be its sources. They're for calls that don't panic. They're checked for a sample type of row, and all but those about adding an export again also for the rows that `columns` reads (proved.stet). They trust your periods and what your `Record` says about each row.
+These are proved of `in_date_order`.
+
+- With it, the exports that count are each taken once, in the order above, and none is taken before one that ends on an earlier day. Without it, they're taken in the order given.
+- A decision names the same row with it as without it.
+- A call fails with it exactly when it would without it, and with the same error.
+- With it, shuffling the exports doesn't change the history or the settlement, unless one export is there under two names.
+
+**Where the proofs stop.** They show that each pair matches, is in the window and takes no later export's provisional row, but not that any pair is made, or that it's the right one. A wrong pair could hide a row without being in `unconfirmed_pairs`, and only tests guard against that. Where rows look alike, the exports that list an entry are taken to be its sources. They're for calls that don't panic. They're checked for a sample type of row, and all but those about adding an export again, shuffling and giving the same error also for the rows that `columns` reads (proved.stet). They trust your periods and what your `Record` says about each row.
 
 **Also checked on every call,** whatever the type of row: once rows are merged and paired, each is in exactly one group, and no group has two rows of one export. A bug there would panic. Making the entries from those groups is proved, and isn't checked again.
 
@@ -190,7 +224,8 @@ These are proved of `settle`, for any decisions too, with `withdraw_final` or wi
 | `possible_repeats` | Against its rule on generated exports, and against what really happened when days are cut at either end or both. |
 | Which look-alike is merged with which, which version is shown, the order of the other results, that nothing is reported twice, and `:outside_period` | On examples and generated exports. |
 | The kept rows are the ones that really happened, and `kept_rows()` returns them. | With a simulated bank that cancels holds, and downloads that overlap, the kept rows of each finished day are the bank's own. All of `settle` is also compared with a slow model, on generated exports and decisions. |
+| With `in_date_order`, the version shown and the order of entries, sources and disagreements go by that order. | Shuffled exports have to give what the slow model gives for the same exports in order. A shuffled folder of the simulated bank's downloads, at most one a day, has to give the bank's own rows. |
 | Reading CSV with `columns` | Generated files, with their columns shuffled and padded, have to give the same entries as the rows that they were written from. |
 | `same_sign` | On every two of a list of cells of each kind, with the option and without it. |
-| Speed | test/large.stet joins a million rows, which takes about a second or less. Rows that have lasting fields can take three times as long, and aren't in that script. It also settles half a million rows with ten thousand decisions. That takes about as long as joining them, or up to twice as long (0.4 s) if every row is withdrawn. |
+| Speed | test/large.stet joins a million rows, which takes about a second or less. Rows that have lasting fields can take three times as long, and aren't in that script. It also settles half a million rows with ten thousand decisions. That takes about as long as joining them, or up to twice as long (0.4 s) if every row is withdrawn. Ten years of daily downloads, shuffled and taken in date order, take up to a tenth longer than they do in order. |
 | A program can import this without proving anything about its rows | test/importer.sh proves one whose `Record` may panic. |
