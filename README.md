@@ -156,7 +156,7 @@ That decides which export is later, which version of a row is shown, the order o
 
 **The limits:**
 - **Periods and names only suggest when a file was downloaded.** A fresh download of an old period is taken for an old one, and between two that end alike, the name decides.
-- **If one export is there under two names, the one given first counts,** so that adding a copy never changes anything. Its name is the one that's shown and sorted by, which can change the total if another export ends alike and has a name between the two. To get the same answer on every machine from such a folder, sort its list of files first, or delete the copy.
+- **If one export is there under two names, the one given first counts,** so that a copy given after it changes nothing. Its name is the one that's shown and sorted by, which can change the total if another export ends alike and has a name between the two. To get the same answer on every machine from such a folder, sort its list of files first, or delete the copy.
 
 ## Naming columns at run time
 If your users choose the fields, `columns` reads a CSV file into rows that you can join.
@@ -227,5 +227,5 @@ These are proved of `in_date_order`.
 | With `in_date_order`, the version shown and the order of entries, sources and disagreements go by that order. | Shuffled exports have to give what the slow model gives for the same exports in order. A shuffled folder of the simulated bank's downloads, at most one a day, has to give the bank's own rows. |
 | Reading CSV with `columns` | Generated files, with their columns shuffled and padded, have to give the same entries as the rows that they were written from. |
 | `same_sign` | On every two of a list of cells of each kind, with the option and without it. |
-| Speed | test/large.stet joins a million rows, which takes about a second or less. Rows that have lasting fields can take three times as long, and aren't in that script. It also settles half a million rows with ten thousand decisions. That takes about as long as joining them, or up to twice as long (0.4 s) if every row is withdrawn. Ten years of daily downloads, shuffled and taken in date order, take up to a tenth longer than they do in order. |
+| Speed | test/large.stet joins a million rows, which takes about a second or less. Rows that have lasting fields can take three times as long, and aren't in that script. It also settles half a million rows with ten thousand decisions. That takes about as long as joining them, or up to twice as long (0.4 s) if every row is withdrawn. Ten years of daily downloads, shuffled and taken in date order, take about as long as they do in order (0.8 s). |
 | A program can import this without proving anything about its rows | test/importer.sh proves one whose `Record` may panic. |
