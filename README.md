@@ -181,16 +181,17 @@ Cells are compared as text, so 3.5 and 3.50 differ. For dates in another format,
 `same_sign` is optional, and keeps a refund from replacing a pending charge. Rows are then paired by their lasting columns only if their cells in that column are of the same kind: blank, negative (holding `-`, `−` or `(` anywhere), or anything else. **Marks such as CR aren't read.** Exact matches ignore the option, and it never pairs rows whose lasting columns are all blank.
 
 ## What's proved
-These are proved of what `join` returns, for any exports and any window, with `in_date_order` or without it. An export that repeats an earlier one isn't counted. Rows *look alike* if they have the same date and stable fields, and are both final or both provisional.
+These are proved of what `join` returns, for any exports and any window, with `in_date_order` or without it. An export with the same period and rows as one given before it isn't counted, whatever its name. Rows *look alike* if they have the same date and stable fields, and are both final or both provisional. The counts below treat look-alikes as copies of one row.
 
 - Adding an export again, anywhere after its first copy, gives the same result.
 - `join` fails exactly when two different exports share a name.
 - Each row of each export is a source of exactly one entry, and each source is a real row. No entry has two rows of one export.
 - The overlap is counted once. A final row appears as often as in the export that has it most often. So does a provisional row, if you include the entries that replaced it.
-- An entry shows one of its sources, and the others look like that one, apart from at most one provisional row that it replaced, which several exports may list. The entry is then final, is within the window, and has that row's stable or lasting fields.
+- An entry shows one of its sources. The others look like that one, or like a provisional row that it replaced.
+- Only a final row replaces a provisional one, and it replaces at most one. It's within the window, and has the same stable or lasting fields as that row does in at least one export.
 - A final row never replaces a provisional row that's listed by an export later than the first one taken that lists the final row.
 - An entry is reported as missing from exactly the exports that fully cover its date and aren't among its sources.
-- Only a pair can excuse a missing row. If an export fully covers a row's date, it gets one report for each copy that it has fewer than the export with the most. It's let off at most one for each of its provisional rows that could become that row, or for each entry that the row could become.
+- If an export fully covers a row's date and has fewer copies of it than another export, each copy that it lacks is reported. The only excuse is a pair: the export has that copy in its provisional form, or the copy was provisional and has been replaced.
 - `unconfirmed_pairs` has exactly the entries that replaced a provisional row whose date isn't fully covered by any export that lists their final row. They're in ascending order, each once.
 - The gaps hold exactly the days that no export fully covers, between the earliest start and the latest end, and each is rightly marked as partly covered or not.
 
@@ -201,16 +202,22 @@ These are proved of `settle`, for any decisions too, with or without each of `wi
 - Its history is the one that `join` gives. Each entry is either kept or dropped, never both.
 - An entry is dropped only if a decision says to drop one of its sources, or an export later than all that list it fully covers its date and lacks it.
 - A final row is dropped only if a decision says to drop a final source of it, or `withdraw_final` is set.
-- `kept`, `dropped`, `open` and `lapsed` hold exactly what "Settling disagreements" says, in that order, with one exception. If several exports would withdraw an entry, the one named is proved to be the first in `disagreements`. That it's the first one taken is only tested.
+- `kept`, `dropped`, `open` and `lapsed` hold exactly what "Settling disagreements" says, in that order, with one exception. If several exports would withdraw an entry, it's proved that one of them is named, and only tested that it's the first one taken.
 
 These are proved of `in_date_order`.
 
-- With it, the exports that count are each taken once, in the order above, and none is taken before one that ends on an earlier day. Without it, they're taken in the order given.
-- A decision names the same row with it as without it.
+- With it, the exports that count are each taken once, by last day, then with one that ends partway first, and then by name. So none is taken before one that ends on an earlier day. Without it, they're taken in the order given.
+- A decision names the same row with it as without it. That row may be paired differently, so the decision's effect can differ.
 - A call fails with it exactly when it would without it, and with the same error.
 - With it, shuffling the exports doesn't change the history or the settlement, unless one export is there under two names.
 
-**Where the proofs stop.** They show that each pair matches, is in the window and takes no later export's provisional row, but not that any pair is made, or that it's the right one. A wrong pair could hide a row without being in `unconfirmed_pairs`, and only tests guard against that. Where rows look alike, the exports that list an entry are taken to be its sources. They're for calls that don't panic. They're checked for a sample type of row, and all but those about adding an export again, shuffling and giving the same error also for the rows that `columns` reads (proved.stet). They trust your periods and what your `Record` says about each row.
+**Where the proofs stop.** They don't show that your total is right.
+
+- **Finding the right pairs is only tested.** The proofs show that each pair is allowed, and not that any is made. A missed pair can count a purchase twice, and a wrong one can hide a row. Neither is sure to be reported.
+- **Which look-alike is merged with which is only tested.** The rules about which exports list an entry, and so about what's withdrawn, go by that choice. If look-alikes differ in their lasting fields, it can go wrong and count a purchase twice (REVIEWS.md, bug 1).
+- They trust your periods, the order in which exports are taken, and what your `Record` says about each row.
+- They're for calls that don't panic.
+- They're checked for a sample type of row (proved.stet), and not for your own. They're also checked for the rows that `columns` reads, except those about adding an export again, shuffling and giving the same error.
 
 **Also checked on every call,** whatever the type of row: once rows are merged and paired, each is in exactly one group, and no group has two rows of one export. A bug there would panic. Making the entries from those groups is proved, and isn't checked again.
 
@@ -227,5 +234,5 @@ These are proved of `in_date_order`.
 | With `in_date_order`, the version shown and the order of entries, sources and disagreements go by that order. | Shuffled exports have to give what the slow model gives for the same exports in order. A shuffled folder of the simulated bank's downloads, at most one a day, has to give the bank's own rows. |
 | Reading CSV with `columns` | Generated files, with their columns shuffled and padded, have to give the same entries as the rows that they were written from. |
 | `same_sign` | On every two of a list of cells of each kind, with the option and without it. |
-| Speed | test/large.stet joins a million rows, which takes about a second or less. Rows that have lasting fields can take three times as long, and aren't in that script. It also settles half a million rows with ten thousand decisions. That takes about as long as joining them, or up to twice as long (0.4 s) if every row is withdrawn. Ten years of daily downloads, shuffled and taken in date order, take about as long as they do in order (0.8 s). |
+| Speed | test/large.stet joins a million rows, which takes about a second or less. It also settles half a million rows with ten thousand decisions. That takes about as long as joining them, or up to twice as long (0.4 s) if every row is withdrawn. Ten years of daily downloads, shuffled and taken in date order, take about as long as they do in order (0.8 s). That script has no rows with lasting fields, or whose amounts change when they post. A million of those can take from a few seconds to over a minute (REVIEWS.md, bug 2). |
 | A program can import this without proving anything about its rows | test/importer.sh proves one whose `Record` may panic. |
