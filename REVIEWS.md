@@ -51,3 +51,55 @@ README.md or NOTES.md gives the rule behind each of these, so they aren't counte
 - CSV with a byte order mark, CR LF, line breaks and stray quotes in cells, an unclosed quote, a second header, unnamed columns and no text at all. Each was read rightly or refused. A last cell cut to "Pend", or "Pending" with a no-break space after it, is read as final.
 - The years 1 and 9999, and a window of 65,535 days each way. Nothing panicked.
 - A million rows of other shapes, which mostly took 1 to 3 s. Ten years of daily downloads that each go back to the first day (6.5 million rows) took 25 s.
+
+## 2027-01-08, at 718af30
+A second review of the same code, again from a separate program. The numbers go on from the first one's. Rows are read with `columns`, with Payee and Amount stable and the Status "Pending" provisional. Days and windows are as above.
+
+### Bugs
+**3. A purchase is counted twice with no warning, though no row's fields change between exports.** This is like bug 1, but needs no memo. Payee and Card are lasting, and every payee is Diner. Two cards pay on the 8th before the first download, and a third pays after it.
+
+| Export | Date | Amount | Status | Card |
+|-|-|-|-|-|
+| a (1 to 8, ending partway) | 2026-03-08 | 20 | Pending | 1111 |
+| a | 2026-03-08 | 20 | Pending | 2222 |
+| b (1 to 10) | 2026-03-08 | 20 | Pending | 3333 |
+| b | 2026-03-09 | 24 | Posted | 1111 |
+| b | 2026-03-09 | 25 | Posted | 2222 |
+| c (9 to 20) | 2026-03-09 | 24 | Posted | 1111 |
+| c | 2026-03-09 | 25 | Posted | 2222 |
+| c | 2026-03-11 | 26 | Posted | 3333 |
+
+- *The right answer* is 24, 25 and 26, which come to 75. There were three purchases, and each has posted within the window on its own card. The program gives that for just b and c, or if only Payee is lasting.
+- *The program* also keeps card 1111's pending 20, with the sources a[0] and b[0], so the total is 95. There's no disagreement, gap, possible repeat or unconfirmed pair. NOTES.md's rules on which version is shown and paired allow this, but the money doesn't add up.
+- With just a and b, the total is right, but card 1111 is charged twice, and card 3333's hold isn't among the rows. A small simulated account with four cards kept a hold on the wrong card in about 1 run in 65, even when every download went back to the first day.
+
+**4. Many small downloads take a minute or more, where a second or so would do.** A program polls an account and keeps every download, each of the last 5 days and ending partway, under a name of its own. The account has one posted row a day, so all but the first download of each day are repeats. Nothing is pending or lasting. These are `settle`'s times:
+
+| Downloads | Exports | Rows | Time |
+|-|-|-|-|
+| daily for 10 years | 3,650 | 18,240 | 0.5 s |
+| hourly for 5 years | 43,800 | 218,760 | 14 s |
+| hourly for 10 years | 87,600 | 437,760 | 52 s |
+| every 5 minutes for 1 year | 105,120 | 522,720 | 71 s |
+
+- *The right answer* takes about a second, which README.md gives for a million rows. The third line is just the first with repeats, and the last takes 7 ms without its repeats.
+- *The program* keeps the right number of rows, but twice as many exports take nearly four times as long.
+
+**5. Adding a download makes two others' rows merge crosswise, so a saved decision drops a different purchase.** Every row is a posted 4 at Diner on the 5th, and Memo isn't stable. a (1 to 10) has the memos "bun" and "tea", and b (1 to 20) has "Bun." and "Tea.", in that order. m (1 to 5, ending partway) was downloaded first, and has just "tea".
+
+- *The right answer* for m, a and b is "Bun." from a[0] and b[0], and "Tea." from m[0], a[1] and b[1]. NOTES.md says that equal rows are merged "and the rest in order", and a and b are merged that way without m.
+- *The program* gives "Bun." from m[0], a[1] and b[0], and "Tea." from a[0] and b[1]. So dropping a[0] drops the bun without m, and the tea with it. Dropping a[0] and b[1] gives a total of 0 without m, and 4 with it. Nothing is open or lapsed. README.md warns that a decision may fall on a twin, but here the files' own order tells the two apart.
+
+### For the owner to decide
+As above, README.md or NOTES.md gives the rule behind each. In each, the total is wrong, and `open`, `possible_repeats` and `unconfirmed_pairs` are all empty.
+
+12. **With `in_date_order` and `withdraw_final`, a real posted row is dropped.** "old" (1 to 20) has no rows. "fresh" (1 to 10), downloaded later, has a 40 that was posted late with the date of the 9th. It's withdrawn by "old". With just one of the options, it's kept, and open.
+13. **An exact match is made even if the lasting fields differ.** With Card lasting, a (1 to 8) has 20 pending on card 1111 on the 7th, and 24 on card 2222 on the 8th. b (8 to 20) has them posted with tips, as 24 on the 9th and 28 on the 10th. The two 24s are paired across the cards, so the total is 72 and not 52.
+14. **A hold whose date moves while it's pending is counted twice.** a (1 to 8) has the hold, b (9 to 10) has it pending on the 9th, and c (9 to 20) has it posted on the 11th. The total is 200, and there's no gap.
+15. **A status in another case is read as final.** a (1 to 10) has the hold as "PENDING", and b (9 to 20) has it posted on the 11th. Both are kept. Nothing says that the marker matched no row.
+
+### What else was tried
+- 80,000 simulated accounts, with `withdraw_final` and without it, whose banks backdate posted rows, list both forms for a while or neither, post rows that were never pending, or change a hold's date or amount. Where each download covered the dates of the last one's holds, the kept rows of every finished day were the bank's own. Where it didn't, holds could stay, as in gap 5.
+- CSV with lone CRs, a `sep=` line, a row of only commas, an extra comma, a space before a quote and timestamps. Each was refused with a message. Blank lines are skipped.
+- README.md's four examples pass in a program that imports the package.
+- Two files of 200,000 purchases with tips took under 4 s, for 1, 100 or 200,000 payees. Giving overlapping downloads newest first or shuffled took no longer than in order. A very wide window is slow for one fare that's paid 5 times a day for ten years (102,000 rows): 0.9 s for 7 days, 9 s for 365, and 38 s and 2.4 GB for 65,535.
