@@ -20,6 +20,8 @@
 14. With `in_date_order`, no export is taken before one that ends on an earlier day.
 15. A saved decision names the same row with `in_date_order` as without it.
 16. Without `in_date_order`, exports are taken in the order given, and the option's rules affect no answer.
+17. Two provisional rows, or two final rows, whose lasting fields differ are never sources of one entry. Having no lasting fields is a value of its own.
+18. Fields that are neither stable nor lasting never change how many entries there are. Rule 1 comes first, so they do count in whether an export is a repeat.
 
 ## Other rules that a user would notice
 - Two exports are the same if they have the same period and the same rows in the same order, whatever their names. The first one given is the one that counts, by its name and its position, or with `in_date_order` by its name alone. So two different slices from the middle of one day count as one export if they list the very same rows, and nothing is put in `possible_repeats`.

@@ -8,13 +8,13 @@ import ./src/exports { first_copy_of, first_of_each, has_copy, has_name_clash, h
 import ./src/order { goes_before, in_order }
 import ./stitch { Decision, Export, History, NameClash, Settlement, UnknownRow, Window }
 
-pub data Payment { day: Date, payee: Int, cents: Int, memo: Int, is_pending: Bool }
+pub data Payment { day: Date, payee: Int, cents: Int, card: Int?, memo: Int, is_pending: Bool }
 
 pub Payment is stitch.Record {
   fn date(self) -> Date { @day }
   fn stable_fields(self) -> (Int, Int) { (@payee, @cents) }
   fn is_provisional(self) -> Bool { @is_pending }
-  fn lasting_fields(self) -> Int? { @payee }
+  fn lasting_fields(self) -> Int? { @card }
 }
 
 pub fn join_payments(

@@ -59,6 +59,10 @@ pub fn join<Row: Record>(
   claim if succeeds { result.entries.all(entry => rules.keeps_twins_apart(entry)) }
   claim if succeeds { rules.counts_overlap_once(counted, result.entries) }
   claim if succeeds {
+    result.entries.all(entry => rules.keeps_lasting_fields_apart(counted, entry))
+  }
+
+  claim if succeeds {
     result.entries.all(entry => rules.merges_only_matches(counted, entry, window))
   }
 

@@ -208,6 +208,20 @@ pub spec fn lists_provisional_row<Row: Record>(given: Export<Row>, entry: Entry<
   any source in entry.sources { source.export_name == given.name and source.is_provisional }
 }
 
+// Rule 17. This doesn't go by `look_alike`, so that it holds whatever that says.
+pub spec fn keeps_lasting_fields_apart<Row: Record>(
+  exports: [Export<Row>],
+  entry: Entry<Row>,
+) -> Bool {
+  every one in entry.sources {
+    every other in entry.sources {
+      if source_row(exports, one) is some(a) and source_row(exports, other) is some(b) {
+        a.is_provisional() != b.is_provisional() or a.lasting_fields() == b.lasting_fields()
+      }
+    }
+  }
+}
+
 // Rules 2, 3, 4, 6 and 10 together.
 pub spec fn are_kept<Row: Record>(
   exports: [Export<Row>],

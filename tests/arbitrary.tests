@@ -5,7 +5,16 @@ import stitch { Export, History, Period, Source, Window }
 import ./samples { Payment, days, download }
 
 pub type Day = Int where 1 <= it <= 5
-pub data DrawnRow { day: Day, is_diner: Bool, is_large: Bool, has_memo: Bool, is_pending: Bool }
+pub type Card = usual | other | blank
+
+pub data DrawnRow {
+  day: Day,
+  is_diner: Bool,
+  is_large: Bool,
+  card: Card,
+  has_memo: Bool,
+  is_pending: Bool,
+}
 
 pub data DrawnExport {
   from: Day,
@@ -49,9 +58,16 @@ fn payment(row: DrawnRow) -> Payment {
     day: row.day,
     payee: if row.is_diner { "diner" } else { "cafe" },
     cents: if row.is_large { 900 } else { 350 },
+    card: if row.is_diner { number_of(row.card) } else { 1111 },
     memo: if row.has_memo { "food" } else { "" },
     is_pending: row.is_pending,
   }
+}
+
+table number_of(card: Card) -> Int? {
+  :usual => 1111
+  :other => 2222
+  :blank => none
 }
 
 pub fn Joined.export_of(self, source: Source) -> read Export<Payment> {
@@ -80,7 +96,8 @@ pub fn may_become(provisional: Payment, final: Payment, window: Window) -> Bool 
     and not final.is_pending
     and provisional.day - window.days_before <= final.day <= provisional.day + window.days_after
     and provisional.payee == final.payee
-    and (provisional.cents == final.cents or final.payee == "diner")
+    and (provisional.cents == final.cents
+      or (final.payee == "diner" and final.card is not none and provisional.card == final.card))
 }
 
 pub fn has_all_of(period: Period, day: Int) -> Bool {

@@ -71,6 +71,37 @@ test "after each download, the history has each purchase once, as the bank now s
   }
 }
 
+// Every dinner is tipped, since an exact match may cross cards.
+test "when cards share amounts and memos come and go, each purchase is kept once, on its own card" (
+  seed: u64,
+  is_redated: Bool,
+) {
+  var rng = random.new(seed)
+  var purchases = List.filled_by(rng.below(300), _ => purchase(edit rng, is_redated))
+  purchases.retain(bought => bought.final.payee == "diner")
+  for edit bought in purchases {
+    bought.provisional.card = rng.below(4)
+    bought.final.card = bought.provisional.card
+  }
+
+  var exports = List<Export<Payment>>(), now = 24
+  while now < 26 * 24 {
+    first_day = max(1, now / 24 - 4 - rng.below(5))
+    now += 1 + rng.below(3 * 24)
+    var latest = statement(purchases, first_day, now)
+    for edit row in latest.rows {
+      row.memo = if rng.below(3) == 0 { "lunch" } else { "" }
+    }
+
+    exports.push(latest)
+
+    settled = stitch.settle(exports)
+    expect counts(settled.kept_rows().map(row => Payment { ..row, memo: "" }))
+      == counts(statement(purchases, 1, now).rows)
+    expect settled.history.disagreements == []
+  }
+}
+
 test "however little the downloads overlap, each row of the latest is shown as it's listed there" (
   seed: u64,
   is_redated: Bool,

@@ -14,12 +14,13 @@ const header: List<Text> = ["Date", "Payee", "Amount", "Status", "Kind", "Memo"]
 fn cells_of(edit rng: random.Rng, payment: Payment) -> List<Text> {
   final_statuses: List<Text> = ["Posted", "", "pending", "Pending no more"]
   is_diner = payment.payee == "diner"
+  tipped = payment.card.map(card => "tipped on {card}") else ""
   [
     "{march(payment.day)}",
     if is_diner { "JO'S, \"EAT\"" } else { "Jo's, \"eat\"" },
     "{payment.cents}",
     if payment.is_pending { "Pending" } else { final_statuses[rng.below(4)] },
-    if is_diner { "tipped" } else { "exactly {payment.cents}" },
+    if is_diner { tipped } else { "exactly {payment.cents}" },
     payment.memo,
   ]
 }

@@ -81,6 +81,7 @@ fn crowded_export(edit rng: random.Rng, nth: Int) -> Export<Payment> {
     day: 1 + rng.below(7),
     payee: if rng.below(8) == 0 { "cafe" } else { "diner" },
     cents: if rng.below(2) == 0 { 350 } else { 400 + nth },
+    card: if rng.below(8) == 0 { 2222 } else { 1111 },
     is_pending: (nth % 2 == 0) != (rng.below(6) == 0),
   })
 

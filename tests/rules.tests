@@ -121,7 +121,9 @@ test "exactly the missing rows and the rows outside their periods are reported" 
   expect run.history.disagreements == expected.sorted_by(found => found.kind is :outside_period)
 }
 
-test "fields that aren't stable never change how many entries there are" (drawn: Drawn) {
+test "fields that are neither stable nor lasting never change how many entries there are" (
+  drawn: Drawn,
+) {
   Joined { exports, window, history } = joined(drawn)
 
   // The export's name keeps two exports that differed only in their memos from becoming the same.

@@ -15,16 +15,23 @@ pub fn days(
 }
 
 // The memo is the field that may change between exports.
-pub data Payment { day: Int, payee: Text, cents: Int, memo: Text = "", is_pending: Bool = false }
+pub data Payment {
+  day: Int,
+  payee: Text,
+  cents: Int,
+  card: Int? = 1111,
+  memo: Text = "",
+  is_pending: Bool = false,
+}
 
 pub Payment is stitch.Record {
   fn date(self) -> Date { march(@day) }
   fn stable_fields(self) -> (Text, Int) { (@payee, @cents) }
   fn is_provisional(self) -> Bool { @is_pending }
 
-  // Only the diner adds tips.
-  fn lasting_fields(self) -> Text? {
-    if @payee == "diner" { @payee } else { none }
+  // Only the diner adds tips, and its rows are then known by their cards.
+  fn lasting_fields(self) -> Int? {
+    if @payee == "diner" { @card } else { none }
   }
 }
 
