@@ -1,13 +1,13 @@
 # Notes
 
 ## Open questions about the spec
-- **With `in_date_order`, should the copy of an export that counts be the first one given, or the first by name?** It's the first one given, because of rule 1. Say that "b" has a hold, and "c" has the same period and no rows, so that it withdraws the hold. If a copy of "c" called "a" took its place, adding that copy would bring the hold back. The price is that a folder which has one export under two names can still give different answers when it's listed differently: in the name that's shown, and in which is later, if another export ends alike and has a name between the two.
+- **Is the sign that `same_sign` reads a lasting field?** It's taken to be one, so two rows whose cells are of different kinds aren't copies of one row. That only shows if the column is neither stable nor lasting, as when an amount that isn't stable is blank in one export and filled in in the next. Otherwise a memo could decide whether a hold was merged with a charge or a refund, and so what it's paired with, against rule 18.
 
 ## Rules that must always hold
 1. Adding the same export twice changes nothing, in `join` or in `settle`, with `in_date_order` or without it.
 2. No row is lost. Each row of each export is a source of exactly one row of the history.
 3. Two rows of one export are never merged, even if they're identical.
-4. The overlap isn't counted twice. A final row appears as often as it does in the export that has it most often.
+4. The overlap isn't counted twice. A final row appears as often as it does in the export that has it most often. Rows are counted as *look-alikes* if they have the same date, stable fields and lasting fields, and are both final or both provisional.
 5. A row that's missing from an export that fully covers its date is reported, unless it was provisional and has been replaced. An export is never said to lack a row on a day that it covers only partly.
 6. A provisional row is replaced only by a matching final row that's close enough in time, and a final row replaces at most one.
 7. Every day from the first export's start to the last one's end is either fully covered or reported as a gap, and never both.
@@ -34,12 +34,11 @@
 - A provisional row is never replaced by a final row of its own export. An export that lists both says that two things happened.
 - An exact match isn't broken up to make two loose ones. If a dinner of 30 is tipped up to 40 while another of 40 is pending, those two may be paired, which can leave the 30 as an extra, provisional entry. It's reported if a later export fully covers its date.
 - Counts alone decide which look-alike is missing. If one export has just the tea, a second just the bun and a third both, the first two rows are merged, and the first export is said to lack the tea. Rows from `columns` are only equal in every field if their spaces and their order of columns are the same too, so reformatting a file can change which one is reported.
-- If a row's other fields differ between exports, it's shown as it is in the export that has the most rows with its date and stable fields. Among equals, that's the one taken last.
-- Among rows with the same date and stable fields, those that are equal in every field are merged with each other where they can be, and the rest in order. Exports are lined up one at a time, from the one with the fewest such rows, and each has a row merged with every row so far. So fields that are neither stable nor lasting never change how many entries there are.
+- If a row's other fields differ between exports, it's shown as it is in the export that has the most of its look-alikes. Among equals, that's the one taken last.
+- Among look-alikes, those that are equal in every field are merged with each other where they can be, and the rest in order. Exports are lined up one at a time, from the one with the fewest such rows, and each has a row merged with every row so far. So fields that are neither stable nor lasting never change how many entries there are.
 - Within a day, entries are in the order of the exports that they're shown from, and then in that export's own order.
 - Once a provisional row is replaced, its entry has the final row's date, and can only be missing from an export that fully covers that date.
 - A provisional row that's a possible repeat stays one after it's replaced, even if an export fully covers its final date.
-- If a row's lasting fields differ between exports, it's paired by those of the version that would be shown.
 - A provisional row whose date or stable fields change while it's still provisional counts as two rows.
 - A day whose beginning is in one export and whose end is in another is still a partly covered gap, since the two may not meet.
 - Rows outside an export's period don't add to what it covers.

@@ -52,7 +52,7 @@ Your type of row is a `stitch.Record`. It can't hold floats, so use a Decimal fo
 | `date` | The date by which exports select their rows. |
 | `stable_fields` | The fields that are the same in every export of a row. Leave out a running balance or a category. |
 | `is_provisional` (optional) | Whether a final row may later replace this one. |
-| `lasting_fields` (optional) | The fields that last, if stable ones may change when a row becomes final, as a tip changes an amount. |
+| `lasting_fields` (optional) | The fields that last, if stable ones may change when a row becomes final, as a tip changes an amount. Rows that differ in them are never copies of one row, and having none is a value of its own. |
 
 The window is optional. By default a final row may be dated up to 7 days after its provisional form, and not before it. `Window { days_before: 1, days_after: 30 }` allows more.
 
@@ -61,17 +61,21 @@ The window is optional. By default a final row may be dated up to 7 days after i
 |-|-|
 | `entries` | The rows, in order of date. Each has its `sources`: an `export_name`, a `row_index` from 0, and whether that row `is_provisional`. |
 | `gaps` | The runs of days that no export fully covers, from the earliest period's start to the latest one's end. Each says whether it `is_partly_covered`. |
-| `disagreements` | An `entry_index`, an `export_name` and a `kind`. It's `:missing` if the export fully covers the entry's date and lists it in no form, and `:outside_period` if the export lists it on a date outside its own period. The entry stays in the history. Among rows with the same date and stable fields, counts alone decide which is missing, so the report may name a twin of the missing row. |
+| `disagreements` | An `entry_index`, an `export_name` and a `kind`. It's `:missing` if the export fully covers the entry's date and lists it in no form, and `:outside_period` if the export lists it on a date outside its own period. The entry stays in the history. Among look-alikes, counts alone decide which is missing, so the report may name a twin of the missing row. |
 | `possible_repeats` | The indexes of entries that may each be several rows, because they were merged from different parts of a day that no export fully covers. A download of the whole day settles it. |
 | `unconfirmed_pairs` | The indexes, in ascending order, of entries that may each hide a row. Each replaced a provisional row, and no export that lists its final row fully covers the provisional row's date. |
 
 ## How it decides
 1. An export with the same period and rows as one given before it is left out.
-2. Rows with the same date and stable fields are counted in each export, provisional and final ones separately. The largest count is how many there were.
+2. Rows *look alike* if they have the same date, stable fields and lasting fields, and are both final or both provisional. Look-alikes are counted in each export, and the largest count is how many there were.
 3. Provisional rows are paired with final rows in the window that have the same stable fields. It makes as many pairs as it can, and prefers close dates. The rest are then paired by their lasting fields, and an exact match gives up the closest date if that makes room for another pair. An exact match is never broken up for two loose ones. Rows that one export lists side by side are never paired.
 4. A final row doesn't replace a provisional row that's listed by an export *later* than the first one taken that lists the final row. An export is later than another if it's taken after it and its last day isn't earlier, whether or not either ends partway.
 
-**That goes by your order and your periods,** since `join` can't tell when a file was really downloaded. If two exports end on the same day and the newer one is taken first, a purchase that became final between them is counted twice. And a newer download that ends sooner isn't later, so an older final row can still replace its provisional one.
+**Lasting fields have two limits:**
+- **A row whose lasting fields change between exports counts as two rows.**
+- **An exact match can cross cards,** since it needs only the same stable fields. So if you have several cards, name the card as stable as well as lasting.
+
+**Which export is later goes by your order and your periods,** since `join` can't tell when a file was really downloaded. If two exports end on the same day and the newer one is taken first, a purchase that became final between them is counted twice. And a newer download that ends sooner isn't later, so an older final row can still replace its provisional one.
 
 Without identifiers, a pair is an inference. If a row's real final form is in no export, a later look-alike may be taken for it, and the history is then one row short. That can happen without any gap, so check `unconfirmed_pairs`.
 
@@ -178,17 +182,18 @@ test "rows are read by the names of their columns" {
 ```
 Cells are compared as text, so 3.5 and 3.50 differ. For dates in another format, set the layout's `read_date` to a function of your own.
 
-`same_sign` is optional, and keeps a refund from replacing a pending charge. Rows are then paired by their lasting columns only if their cells in that column are of the same kind: blank, negative (holding `-`, `−` or `(` anywhere), or anything else. **Marks such as CR aren't read.** Exact matches ignore the option, and it never pairs rows whose lasting columns are all blank.
+`same_sign` is optional, and keeps a refund from replacing a pending charge. Rows are then paired by their lasting columns only if their cells in that column are of the same kind: blank, negative (holding `-`, `−` or `(` anywhere), or anything else. **Marks such as CR aren't read.** Exact matches ignore the option, and it never pairs rows whose lasting columns are all blank. For other rows, the kind counts as one of their lasting fields.
 
 ## What's proved
-These are proved of what `join` returns, for any exports and any window, with `in_date_order` or without it. An export with the same period and rows as one given before it isn't counted, whatever its name. Rows *look alike* if they have the same date and stable fields, and are both final or both provisional. The counts below treat look-alikes as copies of one row.
+These are proved of what `join` returns, for any exports and any window, with `in_date_order` or without it. An export with the same period and rows as one given before it isn't counted, whatever its name. The counts below treat look-alikes as copies of one row.
 
 - Adding an export again, anywhere after its first copy, gives the same result.
 - `join` fails exactly when two different exports share a name.
 - Each row of each export is a source of exactly one entry, and each source is a real row. No entry has two rows of one export.
 - The overlap is counted once. A final row appears as often as in the export that has it most often. So does a provisional row, if you include the entries that replaced it.
+- Two provisional rows, or two final rows, whose lasting fields differ are never sources of one entry.
 - An entry shows one of its sources. The others look like that one, or like a provisional row that it replaced.
-- Only a final row replaces a provisional one, and it replaces at most one. It's within the window, and has the same stable or lasting fields as that row does in at least one export.
+- Only a final row replaces a provisional one, and it replaces at most one. It's within the window, and has the same stable or lasting fields.
 - A final row never replaces a provisional row that's listed by an export later than the first one taken that lists the final row.
 - An entry is reported as missing from exactly the exports that fully cover its date and aren't among its sources.
 - If an export fully covers a row's date and has fewer copies of it than another export, each copy that it lacks is reported. The only excuse is a pair: the export has that copy in its provisional form, or the copy was provisional and has been replaced.
@@ -214,7 +219,7 @@ These are proved of `in_date_order`.
 **Where the proofs stop.** They don't show that your total is right.
 
 - **Finding the right pairs is only tested.** The proofs show that each pair is allowed, and not that any is made. A missed pair can count a purchase twice, and a wrong one can hide a row. Neither is sure to be reported.
-- **Which look-alike is merged with which is only tested.** The rules about which exports list an entry, and so about what's withdrawn, go by that choice. If look-alikes differ in their lasting fields, it can go wrong and count a purchase twice (REVIEWS.md, bug 1).
+- **Which look-alike is merged with which is only tested.** The rules about which exports list an entry, and so about what's withdrawn, go by that choice.
 - They trust your periods, the order in which exports are taken, and what your `Record` says about each row.
 - They're for calls that don't panic.
 - They're checked for a sample type of row (proved.stet), and not for your own. They're also checked for the rows that `columns` reads, except those about adding an export again, shuffling and giving the same error.
@@ -226,6 +231,7 @@ These are proved of `in_date_order`.
 | What | How |
 |-|-|
 | There are as many exact pairs as there can be, and then as many loose ones. They have the closest dates, unless that could lose a pair. | Against a search of every possible pairing, with generated exports and windows. Also against a simulated bank whose true history is known. |
+| Fields that are neither stable nor lasting don't change the number of entries, unless they make one export a repeat of another. | On generated exports and windows. A simulated bank with four cards, whose memos come and go, has to give each purchase once, on its own card. |
 | Adding a statement of final rows that an earlier export has doesn't change the number of entries. | On generated exports and windows. |
 | A purchase that a pair hides isn't lost without a warning. | With a simulated bank that cancels nothing, and downloads that may not overlap, the history is never short by more purchases than it has `unconfirmed_pairs`. |
 | `possible_repeats` | Against its rule on generated exports, and against what really happened when days are cut at either end or both. |

@@ -18,6 +18,7 @@ pub data Layout {
   lasting: List<Text>? = none,
   // Rows are only paired by their lasting columns if their cells in this column are both blank,
   // both negative or both neither. Name the amount, so that a refund can't replace a charge.
+  // The kind of cell is then one of the row's lasting fields.
   same_sign: Text? = none,
   read_date: fn(Str) -> Date? = read_iso_date,
 }

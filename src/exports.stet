@@ -18,7 +18,8 @@ pub trait Record: Key + Copy + Owned {
   is_provisional(self) -> Bool uses nothing { false }
 
   // If some stable fields may change when a row becomes final, as a tip changes an amount, these
-  // are the ones that last. Rows that didn't pair by their stable fields may pair by these.
+  // are the ones that last. Rows that didn't pair by their stable fields may pair by these. Rows
+  // that differ in them are never copies of one row.
   lasting_fields(self) -> Self.Lasting? uses nothing { none }
 }
 
@@ -162,6 +163,7 @@ pub spec fn look_alike<Row: Record>(a: Row, b: Row) -> Bool {
   a.date().day_number() == b.date().day_number()
     and a.is_provisional() == b.is_provisional()
     and a.stable_fields() == b.stable_fields()
+    and a.lasting_fields() == b.lasting_fields()
 }
 
 pub spec fn count_like<Row: Record>(given: Export<Row>, row: Row) -> Int {

@@ -78,7 +78,7 @@ fn look_alikes<Row: Record>(exports: [Export<Row>]) -> List<List<Place>> {
   }
 
   places = all_places(exports)
-  var by_identity = Map<(Int, Bool, Row.Stable), List<Place>>()
+  var by_identity = Map<(Int, Bool, Row.Stable, Row.Lasting?), List<Place>>()
   for at, place in places {
     invariant every done in places[..at] { by_identity.has(identity_at(exports, done)) }
     invariant every _, group in by_identity { has_no_repeats(group) }
@@ -175,8 +175,8 @@ fn all_places<Row: Record>(exports: [Export<Row>]) -> List<Place> {
 }
 
 // Rows with the same identity are look-alikes, and only counting can tell how many there were.
-fn identity<Row: Record>(row: Row) -> (Int, Bool, Row.Stable) {
-  (row.date().day_number(), row.is_provisional(), row.stable_fields())
+fn identity<Row: Record>(row: Row) -> (Int, Bool, Row.Stable, Row.Lasting?) {
+  (row.date().day_number(), row.is_provisional(), row.stable_fields(), row.lasting_fields())
 }
 
 // Reorders each export's look-alikes, so that rows that are equal in every field have the same

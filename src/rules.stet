@@ -93,8 +93,8 @@ spec fn reports_shortfall<Row: Record>(
   row: Row,
 ) -> Bool {
   accounted_for = count_like(given, row) + times_reported(joined, given.name, row)
-  excused = given.rows.count(own => may_pair(exports, own, row, window))
-    + joined.entries.count(entry => may_pair(exports, row, entry.row, window))
+  excused = given.rows.count(own => may_become(own, row, window))
+    + joined.entries.count(entry => may_become(row, entry.row, window))
 
   (every other in exports { count_like(other, row) <= accounted_for + excused })
     and any other in exports { accounted_for <= count_like(other, row) }
@@ -115,27 +115,6 @@ spec fn is_reported<Row: Record>(
     and any report in joined.disagreements {
       report.entry_index == at and report.export_name == export_name and report.kind is :missing
     }
-}
-
-// Whether some listed version of one row may become one of the other. Look-alikes needn't have the
-// same lasting fields.
-spec fn may_pair<Row: Record>(
-  exports: [Export<Row>],
-  provisional: Row,
-  final: Row,
-  window: Window,
-) -> Bool {
-  any a: Row {
-    any b: Row {
-      is_version_of(exports, a, provisional)
-        and is_version_of(exports, b, final)
-        and may_become(a, b, window)
-    }
-  }
-}
-
-spec fn is_version_of<Row: Record>(exports: [Export<Row>], version: Row, row: Row) -> Bool {
-  look_alike(version, row) and any given in exports { given.rows.has(version) }
 }
 
 // Rule 6. An entry shows one of its sources. Each of the others looks like that one, or like a
@@ -222,7 +201,7 @@ pub spec fn keeps_lasting_fields_apart<Row: Record>(
   }
 }
 
-// Rules 2, 3, 4, 6 and 10 together.
+// Rules 2, 3, 4, 6, 10 and 17 together.
 pub spec fn are_kept<Row: Record>(
   exports: [Export<Row>],
   entries: [Entry<Row>],
@@ -234,5 +213,6 @@ pub spec fn are_kept<Row: Record>(
       keeps_twins_apart(entry)
         and merges_only_matches(exports, entry, window)
         and replaces_no_later_row(exports, entry)
+        and keeps_lasting_fields_apart(exports, entry)
     }
 }

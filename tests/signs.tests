@@ -76,6 +76,18 @@ test "with the option, rows are paired just if their cells are of one kind, and 
   }
 }
 
+test "the sign is a lasting field, so a charge and a refund are two rows even if it isn't stable" {
+  layout = Layout { ..bank(), stable: ["Payee"] }
+  amount = each("24.00", "-20.00")
+  exports = ["20.00", amount].map(cell => Export {
+    name: cell,
+    period: days(1, 10),
+    rows: columns.read_csv("{header}2026-03-09,Diner,{cell},Posted", layout),
+  })
+
+  expect stitch.join(exports).entries.size == if amount == "24.00" { 1 } else { 2 }
+}
+
 test "an exact match ignores the sign" {
   layout = Layout { ..bank(), stable: ["Payee"], same_sign: " Amount " }
   history = joined(kinds[each(0..3)][0], kinds[each(0..3)][0], layout: layout)

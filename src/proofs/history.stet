@@ -101,6 +101,7 @@ proof fn entry_keeps_the_rules<Row: Record>(
   claim rules.keeps_twins_apart(entry)
   claim rules.merges_only_matches(exports, entry, window)
   claim rules.replaces_no_later_row(exports, entry)
+  claim rules.keeps_lasting_fields_apart(exports, entry)
   claim rules.is_unconfirmed(exports, entry) == lacks_confirmation(exports, event)
   claim has_rows_of(exports, event, entry)
 
@@ -149,6 +150,7 @@ proof fn entries_keep_the_rules<Row: Record>(
       and rules.keeps_twins_apart(entry)
       and rules.merges_only_matches(exports, entry, window)
       and rules.replaces_no_later_row(exports, entry)
+      and rules.keeps_lasting_fields_apart(exports, entry)
       and rules.is_unconfirmed(exports, entry) == lacks_confirmation(exports, events[at])
       and has_rows_of(exports, events[at], entry)
   } by {

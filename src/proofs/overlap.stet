@@ -18,7 +18,10 @@ spec fn are_shown_from_one_export(events: [Event]) -> Bool {
   }
 }
 
-spec fn identity_at<Row: Record>(exports: [Export<Row>], place: Place) -> (Int, Bool, Row.Stable) {
+spec fn identity_at<Row: Record>(
+  exports: [Export<Row>],
+  place: Place,
+) -> (Int, Bool, Row.Stable, Row.Lasting?) {
   require is_place(exports, place)
 
   identity(row_of(exports, place))

@@ -105,8 +105,8 @@ spec fn is_explained<Row: Record>(
 ) -> Bool {
   accounted_for =
     Int(is_listed_as(entry, given, own => look_alike(own, row))) + Int(is_lacked(entry, given, row))
-  excused = Int(is_listed_as(entry, given, own => may_pair(exports, own, row, window)))
-    + Int(may_pair(exports, row, entry.row, window))
+  excused = Int(is_listed_as(entry, given, own => may_become(own, row, window)))
+    + Int(may_become(row, entry.row, window))
   accounted_for <= Int(has_source_like(exports, entry, row)) <= accounted_for + excused
 }
 
@@ -130,17 +130,13 @@ proof fn entry_is_explained<Row: Record>(
     }
   }
 
-  prove every source in entry.sources {
-    source_row(exports, source) is some(listed) and is_version_of(exports, listed, listed)
-  }
-
   prove if has_source_like(exports, entry, row) {
-    look_alike(entry.row, row) or may_pair(exports, row, entry.row, window)
+    look_alike(entry.row, row) or may_become(row, entry.row, window)
   }
 
   prove every source in entry.sources {
     if look_alike(entry.row, row) and source_row(exports, source) is some(own) {
-      look_alike(own, row) or may_pair(exports, own, row, window)
+      look_alike(own, row) or may_become(own, row, window)
     }
   }
 }
@@ -167,7 +163,7 @@ proof fn shortfall_is_reported<Row: Record>(
 
   explanations_add_up(exports, entries, window, given, row)
   each_row_has_one_entry(exports, entries, given, own => look_alike(own, row))
-  each_row_has_one_entry(exports, entries, given, own => may_pair(exports, own, row, window))
+  each_row_has_one_entry(exports, entries, given, own => may_become(own, row, window))
 }
 
 proof fn explanations_add_up<Row: Record>(
@@ -183,8 +179,8 @@ proof fn explanations_add_up<Row: Record>(
     entry => is_listed_as(entry, given, own => look_alike(own, row))
   ) + entries.count(entry => is_lacked(entry, given, row))
   spec excused = entries.count(
-    entry => is_listed_as(entry, given, own => may_pair(exports, own, row, window))
-  ) + entries.count(entry => may_pair(exports, row, entry.row, window))
+    entry => is_listed_as(entry, given, own => may_become(own, row, window))
+  ) + entries.count(entry => may_become(row, entry.row, window))
 
   claim accounted_for
     <= entries.count(entry => has_source_like(exports, entry, row))
