@@ -1,6 +1,8 @@
 // Which look-alike is merged with which.
 
-import stitch { Export, Period }
+import random
+import stitch { Export, Period, Source }
+import ./arbitrary { Joined }
 import ./samples { Payment, days, download, drop, sources_of }
 
 fn snacks(name: Str, period: Period, memos: [Text]) -> Export<Payment> {
@@ -27,4 +29,58 @@ test "rows that changed are merged in their files' order, whatever was lined up 
 test "saved decisions drop the same purchases after a download is added" {
   exports = [morning(), bun_and_tea(), snacks("b", days(1, 20), ["Bun.", "Tea."])]
   expect stitch.settle(exports[each(0, 1)..], decisions: [drop("a", 0), drop("b", 1)]).kept == []
+}
+
+// Look-alikes with few memos, so that some are equal, some are twins and some come and go.
+fn drawn_exports(edit rng: random.Rng) -> List<Export<Payment>> {
+  List.filled_by(2 + rng.below(5), nth => {
+    memos = List.filled_by(1 + rng.below(5), _ => "{rng.below(6)}")
+    snacks("{nth}", days(1, 10 + nth), memos)
+  })
+}
+
+// The index of the entry that has each of the export's rows.
+fn entries_of(run: Joined, given: Export<Payment>) -> List<Int> {
+  List.filled_by(given.rows.size, row_index => {
+    source = Source { export_name: given.name, row_index, is_provisional: false }
+    run.history.entries.find_where(entry => entry.sources.has(source)) else panic("no row is lost")
+  })
+}
+
+// Whether one of these exports lists the entry with a row that's equal to this one.
+fn lists_equal(run: Joined, exports: [Export<Payment>], entry_index: Int, row: Payment) -> Bool {
+  run.history.entries[entry_index].sources.any(
+    source => exports.has(run.export_of(source)) and run.row(source) == row
+  )
+}
+
+test "equal rows are merged first, and the rest in the order of their files" (seed: u64) {
+  var rng = random.new(seed)
+  for _ in 0..30 {
+    run = Joined(drawn_exports(edit rng))
+    lined_up = run.exports.sorted_by(given => given.rows.size)
+    for at in 1..lined_up.size {
+      (earlier, rows) = (lined_up[..at], lined_up[at].rows)
+      (before, now) = (entries_of(run, lined_up[at - 1]), entries_of(run, lined_up[at]))
+      row_in = Map.of_pairs(List.filled_by(rows.size, nth => (now[nth], copy rows[nth])))
+
+      // The first row left goes with the first left in the export before, and any over are new.
+      left = now.filter(entry => not lists_equal(run, earlier, entry, row_in[entry]))
+      left_before = before.filter(entry => left.has(entry))
+      expect before.all(entry => now.has(entry)) and left[..left_before.size] == left_before
+
+      // No row that's left has an equal that it could have been merged with.
+      for entry in left {
+        expect not left.any(other => lists_equal(run, earlier, other, row_in[entry]))
+      }
+
+      // Identical rows take their twins in the export before, first with first.
+      for nth, row in lined_up[at - 1].rows {
+        twins_before = lined_up[at - 1].rows[..nth].count(other => other == row)
+        if now.filter(entry => row_in[entry] == row).get(twins_before) is some(entry) {
+          expect entry == before[nth]
+        }
+      }
+    }
+  }
 }
