@@ -35,7 +35,7 @@
 - An exact match isn't broken up to make two loose ones. If a dinner of 30 is tipped up to 40 while another of 40 is pending, those two may be paired, which can leave the 30 as an extra, provisional entry. It's reported if a later export fully covers its date.
 - Counts alone decide which look-alike is missing. If one export has just the tea, a second just the bun and a third both, the first two rows are merged, and the first export is said to lack the tea. Rows from `columns` are only equal in every field if their spaces and their order of columns are the same too, so reformatting a file can change which one is reported.
 - If a row's other fields differ between exports, it's shown as it is in the export that has the most of its look-alikes. Among equals, that's the one taken last.
-- Among look-alikes, those that are equal in every field are merged with each other where they can be, and the rest in order. Exports are lined up one at a time, from the one with the fewest such rows, and each has a row merged with every row so far. So fields that are neither stable nor lasting never change how many entries there are.
+- Exports are lined up one at a time, from the one with the fewest look-alikes, and among equals in the order taken. Rows that are equal in every field are merged first where they can be, with the export lined up just before, or else with an earlier one. The rest go by the order in the files themselves: the first row left in this export goes with the first row left in the one lined up just before it, and so on. Any over are new entries. Identical rows go first with first too.
 - Within a day, entries are in the order of the exports that they're shown from, and then in that export's own order.
 - Once a provisional row is replaced, its entry has the final row's date, and can only be missing from an export that fully covers that date.
 - A provisional row that's a possible repeat stays one after it's replaced, even if an export fully covers its final date.

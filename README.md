@@ -71,6 +71,8 @@ The window is optional. By default a final row may be dated up to 7 days after i
 3. Provisional rows are paired with final rows in the window that have the same stable fields. It makes as many pairs as it can, and prefers close dates. The rest are then paired by their lasting fields, and an exact match gives up the closest date if that makes room for another pair. An exact match is never broken up for two loose ones. Rows that one export lists side by side are never paired.
 4. A final row doesn't replace a provisional row that's listed by an export *later* than the first one taken that lists the final row. An export is later than another if it's taken after it and its last day isn't earlier, whether or not either ends partway.
 
+**Which look-alike is merged with which is a guess.** Exports are lined up from the one with the fewest. Rows that are equal in every field are merged first. Then the first row left in one file goes with the first row left in the file lined up just before it, and so on, and any over are new entries. So if a bank both rewrites look-alikes and reorders them, they're merged crosswise, and a decision may fall on the wrong one.
+
 **Lasting fields have two limits:**
 - **A row whose lasting fields change between exports counts as two rows.**
 - **An exact match can cross cards,** since it needs only the same stable fields. So if you have several cards, name the card as stable as well as lasting.

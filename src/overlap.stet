@@ -187,12 +187,19 @@ fn line_up<Row: Record>(exports: [Export<Row>], edit listings: List<List<Place>>
   if listings.all(listing => listing.size == 1) { return }
   var outdated = Map<Row, List<Int>>()
   for at in 1..listings.size {
+    // The previous listing's positions aren't in its file's order, since it was lined up too. These
+    // lists are popped, so they have the first row's position last.
+    previous = listings[at - 1]
+    var vacancies = List.filled_by(listings[at].size, nth => nth)
+    vacancies[..previous.size].sort_by_int(nth => previous[nth].row_index)
+    vacancies.reverse()
+
     var latest = Map<Row, List<Int>>()
-    for nth, place in reverse listings[at - 1] {
-      latest.get_or_insert(row_at(exports, place), []).push(nth)
+    for nth in vacancies.last_items(previous.size) {
+      latest.get_or_insert(row_at(exports, previous[nth]), []).push(nth)
     }
 
-    listings[at] = lined_up(exports, listings[at], edit latest, edit outdated)
+    listings[at] = lined_up(exports, listings[at], edit latest, edit outdated, vacancies)
 
     // A version of a row that this export doesn't have may be back in the next.
     if at + 1 < listings.size {
@@ -204,19 +211,20 @@ fn line_up<Row: Record>(exports: [Export<Row>], edit listings: List<List<Place>>
 }
 
 // A row takes the position of its equal in the latest listing, or else in an earlier one. The
-// others fill the remaining positions in order.
+// others fill the vacancies that remain.
 fn lined_up<Row: Record>(
   exports: [Export<Row>],
   listing: [Place],
   edit latest: Map<Row, List<Int>>,
   edit outdated: Map<Row, List<Int>>,
+  take vacancies: List<Int>,
 ) -> List<Place> {
   claim is_permutation(result, listing)
 
   var slots = List<Place?>.filled(listing.size, none)
   changed = place_equals(exports, listing, edit latest, edit slots)
   others = place_equals(exports, changed, edit outdated, edit slots)
-  filled_in(slots, others)
+  filled_in(slots, others, vacancies)
 }
 
 // Puts each row in a free slot where it's wanted, and returns those that have none.
@@ -230,8 +238,6 @@ fn place_equals<Row: Record>(
     slots.count_of(some(place)) + result.count_of(place)
       == (old slots).count_of(some(place)) + places.count_of(place)
   }
-
-  claim slots.count_of(none) - result.size == (old slots).count_of(none) - places.size
 
   var others = List<Place>()
   for done, place in places {
@@ -261,22 +267,25 @@ fn pop_free(edit positions: List<Int>, slots: [Place?]) -> Int? {
   none
 }
 
-fn filled_in(slots: [Place?], others: [Place]) -> List<Place> {
-  claim if slots.count_of(none) == others.size {
-    every place: Place {
-      result.count_of(place) == slots.count_of(some(place)) + others.count_of(place)
-    }
+fn filled_in(take slots: List<Place?>, others: [Place], take vacancies: List<Int>) -> List<Place> {
+  claim every place: Place {
+    result.count_of(place) == (old slots).count_of(some(place)) + others.count_of(place)
   }
 
-  var places = List<Place>(), used = 0
-  for at, slot in slots {
-    invariant used == slots[..at].count_of(none) and 0 <= used <= others.size
-    invariant every place: Place {
-      places.count_of(place) == slots[..at].count_of(some(place)) + others[..used].count_of(place)
+  for done, place in others {
+    invariant every one: Place {
+      slots.count_of(some(one)) == (old slots).count_of(some(one)) + others[..done].count_of(one)
     }
 
-    places.push(slot else others[used])
-    if slot is none { used += 1 }
+    at = pop_free(edit vacancies, slots) else panic("there's a slot for each row")
+    slots[at] = place
+  }
+
+  var places = List<Place>()
+  for at, slot in slots {
+    invariant every one: Place { places.count_of(one) == slots[..at].count_of(some(one)) }
+
+    places.push(slot else panic("there's a row for each slot"))
   }
 
   places
