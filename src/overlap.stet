@@ -239,7 +239,7 @@ fn place_equals<Row: Record>(
       == (old slots).count_of(some(place)) + places.count_of(place)
   }
 
-  var others = List<Place>()
+  var others = List<Place>(), passed = List<(Place, Int)>()
   for done, place in places {
     invariant every one: Place {
       slots.count_of(some(one)) + others.count_of(one)
@@ -247,21 +247,25 @@ fn place_equals<Row: Record>(
     }
 
     if edit wanted_at.get(row_at(exports, place)) is some(positions)
-        and pop_free(edit positions, slots) is some(at) {
+        and pop_free(edit positions, slots, taken => passed.push((place, taken))) is some(at) {
       slots[at] = place
     } else {
       others.push(place)
     }
   }
 
+  // A slot that's taken in this listing may be free in the next.
+  for (place, at) in reverse passed { wanted_at[row_at(exports, place)].push(at) }
+
   others
 }
 
-fn pop_free(edit positions: List<Int>, slots: [Place?]) -> Int? {
+fn pop_free(edit positions: List<Int>, slots: [Place?], on_taken: fn(Int)) -> Int? {
   claim if result is some(at) { 0 <= at < slots.size and slots[at] is none }
 
   while positions.pop() is some(at) {
     if slots[at] is none { return at }
+    on_taken(at)
   }
 
   none
@@ -277,7 +281,7 @@ fn filled_in(take slots: List<Place?>, others: [Place], take vacancies: List<Int
       slots.count_of(some(one)) == (old slots).count_of(some(one)) + others[..done].count_of(one)
     }
 
-    at = pop_free(edit vacancies, slots) else panic("there's a slot for each row")
+    at = pop_free(edit vacancies, slots, _ => {}) else panic("there's a slot for each row")
     slots[at] = place
   }
 

@@ -31,6 +31,16 @@ test "saved decisions drop the same purchases after a download is added" {
   expect stitch.settle(exports[each(0, 1)..], decisions: [drop("a", 0), drop("b", 1)]).kept == []
 }
 
+test "a row finds its equal in an early export, though an export between couldn't" {
+  history = stitch.join([
+    snacks("a", days(1, 10), ["tea", "bun"]),
+    snacks("b", days(1, 11), ["pie", "bun"]),
+    snacks("c", days(1, 12), ["pie", "tea"]),
+    snacks("d", days(1, 13), ["egg", "tea", "tea"]),
+  ])
+  expect sources_of(history) == ["d0", "a1 b1 c1 d1", "a0 b0 c0 d2"]
+}
+
 // Look-alikes with few memos, so that some are equal, some are twins and some come and go.
 fn drawn_exports(edit rng: random.Rng) -> List<Export<Payment>> {
   List.filled_by(2 + rng.below(5), nth => {
