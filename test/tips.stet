@@ -1,0 +1,84 @@
+// Times settle on years of daily downloads whose amounts change when they post.
+
+import random
+import stitch { Export, Period, Window }
+import time { Date }
+
+data Row { day: Date, payee: Text, amount: Int, is_pending: Bool, is_payee_lasting: Bool }
+
+Row is stitch.Record {
+  fn date(self) -> Date { @day }
+  fn stable_fields(self) -> (Text, Int) { (@payee, @amount) }
+  fn is_provisional(self) -> Bool { @is_pending }
+
+  fn lasting_fields(self) -> Text? {
+    if @is_payee_lasting { @payee } else { none }
+  }
+}
+
+data Account {
+  years: Int = 10,
+  most_a_day: Int = 100,
+  largest_amount: Int = 19,
+  tipped_percent: Int = 20,
+  is_payee_lasting: Bool = true,
+  window: Window = Window {},
+}
+
+// Returns the number of purchases, and each day's download of the last 5 days.
+fn Account.downloads(self) -> (Int, List<Export<Row>>) {
+  var rng = random.new(1), purchases = 0
+  var exports = List.filled_by(@years * 365, last => Export {
+    name: "day {last}",
+    period: Period(Date.from_day_number(last - 4), Date.from_day_number(last)),
+    rows: List<Row>(),
+  })
+
+  for made in 0..exports.size {
+    for _ in 0..rng.below(@most_a_day + 1) {
+      purchases += 1
+      held = Row {
+        day: Date.from_day_number(made),
+        payee: "Diner",
+        amount: 1 + rng.below(@largest_amount),
+        is_pending: true,
+        is_payee_lasting: @is_payee_lasting,
+      }
+
+      (posted, tip) = (made + 1 + rng.below(4), 1 + rng.below(3))
+      amount = held.amount + if rng.below(100) < @tipped_percent { tip } else { 0 }
+      final = Row { ..held, day: Date.from_day_number(posted), amount, is_pending: false }
+      for day in made..min(posted + 5, exports.size) {
+        exports[day].rows.push(if day < posted { held } else { final })
+      }
+    }
+  }
+
+  (purchases, exports)
+}
+
+fn Account.time_to_settle(self) -> Duration {
+  (purchases, exports) = @downloads()
+  start = Clock.monotonic()
+  settled = stitch.settle(exports, @window)
+  elapsed = Clock.monotonic() - start
+  Console.print("{self}: {elapsed.ms()} ms")
+  if settled.kept.size != purchases { panic("a purchase was lost or counted twice") }
+  elapsed
+}
+
+// Each limit has this much room for a busy machine.
+const slack = 2s
+
+fn compare_with_no_tips(account: Account) {
+  untipped = Account { ..account, tipped_percent: 0 }.time_to_settle()
+  if account.time_to_settle() > untipped * 3 + slack { panic("tips made settling too slow") }
+}
+
+fn main() {
+  for days_after in [u16(7), 30] {
+    for is_payee_lasting in [true, false] {
+      compare_with_no_tips(Account { is_payee_lasting, window: Window { days_after } })
+    }
+  }
+}
