@@ -17,7 +17,8 @@ Row is stitch.Record {
 }
 
 data Account {
-  years: Int = 10,
+  seed: u64 = 1,
+  days: Int = 3650,
   most_a_day: Int = 100,
   largest_amount: Int = 19,
   tipped_percent: Int = 20,
@@ -27,8 +28,8 @@ data Account {
 
 // Returns the number of purchases, and each day's download of the last 5 days.
 fn Account.downloads(self) -> (Int, List<Export<Row>>) {
-  var rng = random.new(1), purchases = 0
-  var exports = List.filled_by(@years * 365, last => Export {
+  var rng = random.new(@seed), purchases = 0
+  var exports = List.filled_by(@days, last => Export {
     name: "day {last}",
     period: Period(Date.from_day_number(last - 4), Date.from_day_number(last)),
     rows: List<Row>(),
@@ -70,15 +71,38 @@ fn Account.time_to_settle(self) -> Duration {
 // Each limit has this much room for a busy machine.
 const slack = 2s
 
-fn compare_with_no_tips(account: Account) {
+// Returns the time with tips.
+fn compare_with_no_tips(account: Account) -> Duration {
   untipped = Account { ..account, tipped_percent: 0 }.time_to_settle()
-  if account.time_to_settle() > untipped * 3 + slack { panic("tips made settling too slow") }
+  tipped = account.time_to_settle()
+  if tipped > untipped * 3 + slack { panic("tips made settling too slow") }
+  tipped
+}
+
+// The account has about 60,000 purchases, which may be crowded into days or spread over decades.
+fn drawn_account(seed: u64) -> Account {
+  var rng = random.new(seed)
+  days = 10 << (Int(seed) % 11)
+  Account {
+    seed,
+    days,
+    most_a_day: 120_000 / days,
+    largest_amount: 4 << rng.below(16),
+    tipped_percent: 10 + rng.below(91),
+    is_payee_lasting: rng.below(4) > 0,
+    window: Window { days_before: u16(rng.below(3)), days_after: u16(4 + rng.below(27)) },
+  }
 }
 
 fn main() {
   for days_after in [u16(7), 30] {
     for is_payee_lasting in [true, false] {
-      compare_with_no_tips(Account { is_payee_lasting, window: Window { days_after } })
+      account = Account { is_payee_lasting, window: Window { days_after } }
+      whole = compare_with_no_tips(account)
+      quarter = Account { ..account, days: account.days / 4 }.time_to_settle()
+      if whole > quarter * 8 + slack { panic("the time grew much faster than the history") }
     }
   }
+
+  for seed in 0..11 { _ = compare_with_no_tips(drawn_account(u64(seed))) }
 }
