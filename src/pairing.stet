@@ -2,8 +2,8 @@
 
 part set_aside, proofs/pairing
 
-import graph
 import ./exports { Export, Record, is_later, look_alike }
+import ./flow { Edge, Supply, cheapest_flow }
 import ./overlap {
   Event, Place, are_alike, events_like, events_with, is_final_at, is_place, is_plain,
   is_well_formed, lists, row_at, row_of,
@@ -327,10 +327,9 @@ fn Batch.exports_from(self, first: Int) -> [Size] {
 
 // Finds the cheapest maximum flow from the provisional batches to the final ones. A link costs the
 // square of its delay, so that look-alikes become final in the order in which they happened.
-fn pairs_per_link(provisionals: [Batch], finals: [Batch], links: [Pair]) -> List<u32> {
+fn pairs_per_link(provisionals: [Batch], finals: [Batch], links: [Pair]) -> List<Int> {
   first_final = provisionals.size
-  source = first_final + finals.size
-  sink = source + 1
+  sink = first_final + finals.size
 
   var edges = links.map(link => {
     delay = finals[link.final].day - provisionals[link.provisional].day
@@ -342,32 +341,24 @@ fn pairs_per_link(provisionals: [Batch], finals: [Batch], links: [Pair]) -> List
     }
   })
 
+  // Room for one more pair takes at most one new link from each batch, so it costs less than this.
+  unpaired_cost = 1 + provisionals.size * (edges.map(edge => edge.cost).max() else 0)
+  var supplies = List<Supply>()
   for at, batch in provisionals {
-    edges.push(Edge { from: source, to: at, capacity: batch.event_indexes.size })
+    amount = batch.event_indexes.size
+    supplies.push(Supply { node: at, amount })
+    edges.push(Edge { from: at, to: sink, capacity: amount, cost: unpaired_cost })
   }
 
   for at, batch in finals {
     edges.push(Edge { from: first_final + at, to: sink, capacity: batch.event_indexes.size })
   }
 
-  cheapest_flow(sink + 1, edges, source, sink)[..links.size]
+  // In order of day, each batch would join the end of a queue that may be years long, and have to
+  // search all of it. Reversing the days' bits scatters them, so only the last few meet long ones.
+  supplies.sort_by_int(supply => u32.wrap(provisionals[supply.node].day).reverse_bits())
+  cheapest_flow(sink + 1, edges, supplies, sink)[..links.size]
 }
-
-// Returns how much each edge carries in the cheapest maximum flow.
-fn cheapest_flow(node_count: Size, edges: [Edge], source: Size, sink: Size) -> List<u32> {
-  network = graph.Network.from_edges(node_count, edges.map(edge => (edge.from, edge.to)))
-    else panic("the network has fewer than 2^30 edges")
-  flow = network.min_cost_flow(
-    source,
-    sink,
-    capacities: edges.map(edge => u32(edge.capacity)),
-    costs: edges.map(edge => u32(edge.cost)),
-    max_total: Int.max_value(),
-  )
-  flow.edge_flows
-}
-
-data Edge { from: Int, to: Int, capacity: Int, cost: Int = 0 }
 
 // Whether the final row matches the provisional one, and is close enough in time to replace it.
 pub spec fn may_become<Row: Record>(provisional: Row, final: Row, window: Window) -> Bool {
