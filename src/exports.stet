@@ -33,9 +33,12 @@ NameClash is Shown {
   fn text(self) -> LogLine { "two different exports are both called {@name}" }
 }
 
-// The name plays no part, since a second download tends to be called "statement (1).csv".
-fn is_same<Row: Record>(a: Export<Row>, b: Export<Row>) -> Bool {
-  a.period == b.period and a.rows == b.rows
+// Two exports are the same if these are. The name plays no part, since a second download tends to
+// be called "statement (1).csv".
+data Contents<Row> { period: Period, rows: [Row] }
+
+fn contents_of<Row: Record>(given: Export<Row>) -> Contents<Row> {
+  Contents { period: given.period, rows: given.rows }
 }
 
 // Leaves out each export that's the same as an earlier one.
@@ -44,12 +47,16 @@ pub fn without_repeats<Row: Record>(exports: [Export<Row>]) -> List<Export<Row>>
   claim if succeeds { result == first_of_each(exports) }
 
   var distinct = List<Export<Row>>()
+  var first_by_name = Map<Text, Size>(), seen = Set<Contents<Row>>()
   for at, given in exports {
-    if exports[..at].any(earlier => earlier.name == given.name and not is_same(earlier, given)) {
-      fail NameClash { name: given.name }
-    }
+    invariant distinct == first_of_each(exports[..at]) and not has_name_clash(exports[..at])
+    invariant every done in exports[..at] { first_by_name.has(done.name) }
+    invariant every name, first in first_by_name { first < at and exports[first].name == name }
+    invariant every one in exports { seen.has(contents_of(one)) == has_copy(exports[..at], one) }
 
-    if not exports[..at].any(earlier => is_same(earlier, given)) { distinct.push(given) }
+    namesake = exports[first_by_name.get_or_insert(given.name, at)]
+    if contents_of(namesake) != contents_of(given) { fail NameClash { name: given.name } }
+    if seen.add(contents_of(given)) { distinct.push(given) }
   }
 
   distinct
@@ -64,20 +71,16 @@ pub fn first_copies_by_name<Row: Record>(
     every name: Text { result.get(name) == first_copy_of(exports, distinct, name) }
   }
 
-  var positions = Map<Text, Size>()
+  var by_contents = Map<Contents<Row>, Size>()
   for at, first in distinct {
-    invariant if are_distinct_of(distinct, exports) {
-      every name, found in positions { first_copy_of(exports, distinct, name) == found }
+    invariant every contents, found in by_contents {
+      found < at and contents_of(distinct[found]) == contents
     }
 
-    prove if are_distinct_of(distinct, exports) {
-      first_copy_of(exports, distinct, first.name) == at
-    }
-
-    positions[first.name] = at
+    by_contents[contents_of(first)] = at
   }
 
-  // Only the repeats need a search.
+  var positions = Map<Text, Size>()
   for at, given in exports {
     invariant if are_distinct_of(distinct, exports) {
       every name, found in positions { first_copy_of(exports, distinct, name) == found }
@@ -85,9 +88,8 @@ pub fn first_copies_by_name<Row: Record>(
 
     invariant every done in exports[..at] { positions.has(done.name) }
 
-    if positions.has(given.name) { continue }
     positions[given.name] =
-      distinct.find_where(first => is_same(first, given)) else panic("each export has a first copy")
+      by_contents.get(contents_of(given)) else panic("each export has a first copy")
   }
 
   positions
