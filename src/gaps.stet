@@ -1,7 +1,8 @@
 // Finds the days that no export fully covers.
 
 import time { Date }
-import ./period { Period, covered_part, fully_covers, touches }
+import ./coverage { touched_days, whole_days }
+import ./period { Period, fully_covers, touches }
 
 // A run of days, including both ends, that no export fully covers. If `is_partly_covered`, some
 // export covers a part of each day, and otherwise none covers any of them.
@@ -12,53 +13,67 @@ pub data Gap { first: Date, last: Date, is_partly_covered: Bool }
 pub fn find_gaps(periods: [Period]) -> List<Gap> {
   claim are_gaps_of(result, periods)
 
-  var day: Int = periods.map(period => period.first.day_number()).min() else return []
+  if periods.is_empty() { return [] }
+  (whole, touched) = (whole_days(periods), touched_days(periods))
+  changes = changes_of(periods)
+  prove every period in periods {
+    (first, last) = (period.first.day_number(), period.last.day_number())
+    changes.has(first) and changes.has(first + 1) and changes.has(last) and changes.has(last + 1)
+  }
+
   var gaps = List<Gap>()
-  while next_change(periods, day) is some(next) {
-    invariant periods.any(period => period.first.day_number() <= day)
+  for at in 1..changes.size {
     invariant every gap in gaps { is_true_gap(gap, periods) }
     invariant every earlier: Int {
-      if earlier < day and is_uncovered(periods, earlier) { gaps.any(gap => gap.has(earlier)) }
-    }
-
-    decreases 3_000_000 - day
-
-    if not periods.any(period => covered_part(period, day) is :whole) {
-      gap = Gap {
-        first: Date.from_day_number(day),
-        last: Date.from_day_number(next - 1),
-        is_partly_covered: periods.any(period => covered_part(period, day) is not :nothing),
+      if earlier < changes[at - 1] and is_uncovered(periods, earlier) {
+        gaps.any(gap => gap.has(earlier))
       }
-
-      prove is_true_gap(gap, periods)
-      add_gap(edit gaps, gap)
     }
 
-    day = next
+    (day, next) = (changes[at - 1], changes[at])
+    prove changes.has(day) and changes.has(next)
+    prove periods.any(period => period.first.day_number() <= day)
+    prove periods.any(period => next - 1 <= period.last.day_number())
+    prove every period in periods { is_steady(period, day, next) }
+    if whole.has(day) { continue }
+
+    gap = Gap {
+      first: Date.from_day_number(day),
+      last: Date.from_day_number(next - 1),
+      is_partly_covered: touched.has(day),
+    }
+
+    prove is_true_gap(gap, periods)
+    add_gap(edit gaps, gap)
   }
 
   gaps
 }
 
-// Returns the next day that may be covered differently from this one, or none if every period is
-// over. Stepping by these makes a period of centuries cost no more than one of a week.
-fn next_change(periods: [Period], day: Int) -> Int? {
-  claim if result is some(next) {
-    next > day
-      and periods.any(period => next - 1 <= period.last.day_number())
-      and every period in periods { is_steady(period, day, next) }
-  } else {
-    every period in periods { period.last.day_number() < day }
+// Returns the days that may be covered differently from the day before, in order. Stepping by these
+// makes a period of centuries cost no more than one of a week.
+fn changes_of(periods: [Period]) -> List<Int> {
+  claim every j in 0..result.size {
+    every i in 0..j { result[i] < result[j] }
   }
 
-  periods.filter_map(period => next_boundary(period, day)).min()
-}
+  claim every day: Int {
+    result.has(day) == periods.any(period => changes_on(period, day))
+  }
 
-fn next_boundary(period: Period, day: Int) -> Int? {
-  first = period.first.day_number()
-  last = period.last.day_number()
-  if day > last { return none }
-  if day < first { first } else if day == first or day == last { day + 1 } else { last }
+  var changes = List<Int>()
+  for at, period in periods {
+    invariant every day: Int {
+      changes.has(day) == periods[..at].any(done => changes_on(done, day))
+    }
+
+    (first, last) = (Int(period.first.day_number()), Int(period.last.day_number()))
+    changes.extend([first, first + 1, last, last + 1])
+  }
+
+  changes.sort()
+  changes.dedup()
+  changes
 }
 
 // Adds a gap, or lengthens the last one if this one continues it.
@@ -109,6 +124,10 @@ spec fn is_uncovered(periods: [Period], day: Int) -> Bool {
 }
 
 spec fn Gap.has(self, day: Int) -> Bool { @first.day_number() <= day <= @last.day_number() }
+
+spec fn changes_on(period: Period, day: Int) -> Bool {
+  0 <= day - period.first.day_number() <= 1 or 0 <= day - period.last.day_number() <= 1
+}
 
 spec fn is_steady(period: Period, from: Int, until: Int) -> Bool {
   every day in from..until {

@@ -2,6 +2,7 @@
 
 part proofs/history
 
+import ./coverage { Days, whole_days }
 import ./exports { Export, Record, have_distinct_names, is_largest_count, look_alike }
 import ./gaps { Gap, are_gaps_of, find_gaps }
 import ./overlap { Event, Place, accounts_for_every_row, row_at }
@@ -68,12 +69,14 @@ pub fn history_of<Row: Record>(
     entries_keep_the_rules(exports, events, entries, window)
   }
 
-  gaps = find_gaps(exports.map(given => given.period))
+  periods = exports.map(given => given.period)
+  gaps = find_gaps(periods)
   disagreements = find_missing(exports, entries) + find_outside_period(exports, events)
 
+  whole = whole_days(periods)
   var possible_repeats = List<Size>()
   for at, event in events {
-    if may_be_repeat(exports, event) { possible_repeats.push(at) }
+    if may_be_repeat(exports, whole, event) { possible_repeats.push(at) }
   }
 
   unconfirmed_pairs = find_unconfirmed(exports, events)
@@ -179,10 +182,11 @@ fn find_outside_period<Row: Record>(exports: [Export<Row>], events: [Event]) -> 
 }
 
 // A paired event's provisional rows may have been merged on another day than the one it's shown on.
-fn may_be_repeat<Row: Record>(exports: [Export<Row>], event: Event) -> Bool {
+fn may_be_repeat<Row: Record>(exports: [Export<Row>], whole: Days, event: Event) -> Bool {
   shown = row_at(exports, event.shown)
-  if is_merged_in_doubt(exports, event, shown) { return true }
-  replaced_row(exports, event) is some(replaced) and is_merged_in_doubt(exports, event, replaced)
+  if is_merged_in_doubt(exports, whole, event, shown) { return true }
+  replaced_row(exports, event) is some(replaced)
+    and is_merged_in_doubt(exports, whole, event, replaced)
 }
 
 // Returns the provisional row that the event's final one replaced, if there is one.
@@ -192,10 +196,15 @@ fn replaced_row<Row: Record>(exports: [Export<Row>], event: Event) -> read Row? 
 }
 
 // Whether the event's rows with this row's date may be from parts of that day that don't overlap.
-fn is_merged_in_doubt<Row: Record>(exports: [Export<Row>], event: Event, row: Row) -> Bool {
+fn is_merged_in_doubt<Row: Record>(
+  exports: [Export<Row>],
+  whole: Days,
+  event: Event,
+  row: Row,
+) -> Bool {
   same_day = event.places.filter(place => row_at(exports, place).date() == row.date())
   parts = same_day.map(place => part_of_day(exports[place.export_index], row))
-  not must_nest(parts) and not exports.any(given => part_of_day(given, row) is :whole)
+  not must_nest(parts) and not whole.has(row.date().day_number())
 }
 
 // Whether one of these parts of a day is sure to contain the others, so that its count is right for
