@@ -125,20 +125,17 @@ fn find_missing<Row: Record>(exports: [Export<Row>], entries: [Entry<Row>]) -> L
     result.has(report) == is_truly_missing(exports, entries, report)
   }
 
-  var found = List<Disagreement>(), names_by_day = Map<Int, List<Text>>()
-  for entry_index, entry in entries {
-    invariant every known, names in names_by_day {
-      every name: Text { names.has(name) == is_covered_by(exports, name, known) }
-    }
+  names_by_day = names_covering(exports, entries.map(entry => entry.row.date().day_number()))
 
+  var found = List<Disagreement>()
+  for entry_index, entry in entries {
     invariant every report: Disagreement {
       found.has(report)
         == (report.entry_index < entry_index and is_truly_missing(exports, entries, report))
     }
 
-    day = entry.row.date().day_number()
-    if not names_by_day.has(day) { names_by_day[day] = names_covering(exports, day) }
-    covering = names_by_day[day]
+    listers = Set.of(entry.sources.map(source => source.export_name[..]))
+    covering = names_by_day[entry.row.date().day_number()]
     for at, export_name in covering {
       invariant every report: Disagreement {
         is_done = report.entry_index < entry_index
@@ -146,7 +143,7 @@ fn find_missing<Row: Record>(exports: [Export<Row>], entries: [Entry<Row>]) -> L
         found.has(report) == (is_done and is_truly_missing(exports, entries, report))
       }
 
-      if not entry.is_from(export_name) {
+      if not listers.has(export_name) {
         found.push(Disagreement { entry_index, export_name, kind: :missing })
       }
     }
@@ -155,14 +152,49 @@ fn find_missing<Row: Record>(exports: [Export<Row>], entries: [Entry<Row>]) -> L
   found
 }
 
-fn names_covering<Row: Record>(exports: [Export<Row>], day: Int) -> List<Text> {
-  claim every name: Text { result.has(name) == is_covered_by(exports, name, day) }
+// Returns the names of the exports that fully cover each of these days, in the exports' order.
+fn names_covering<Row: Record>(
+  exports: [Export<Row>],
+  take days: List<Int>,
+) -> Map<Int, List<Text>> {
+  claim every day, names in result {
+    every name: Text { names.has(name) == is_covered_by(exports, name, day) }
+  }
 
-  exports.filter_map(given => if covered_part(given.period, day) is :whole {
-    copy given.name
-  } else {
-    none
-  })
+  days.sort()
+  days.dedup()
+  var names = List.filled(days.size, List<Text>())
+  for done, given in exports {
+    invariant names.size == days.size and every nth, day in days {
+      every name: Text {
+        names[nth].has(name) == is_covered_by(exports[..done], name, day)
+      }
+    }
+
+    start = days.partition_point(day => day < given.period.first.day_number())
+    end = days.partition_point(day => day <= given.period.last.day_number())
+    for at in start..end {
+      invariant names.size == days.size and every nth, day in days {
+        every name: Text {
+          is_added = nth < at and name == given.name and fully_covers(given.period, day)
+          names[nth].has(name) == (is_added or is_covered_by(exports[..done], name, day))
+        }
+      }
+
+      if covered_part(given.period, days[at]) is :whole { names[at].push(given.name) }
+    }
+  }
+
+  var by_day = Map<Int, List<Text>>()
+  for at, day in days {
+    invariant every known, listed in by_day {
+      every name: Text { listed.has(name) == is_covered_by(exports, name, known) }
+    }
+
+    by_day[day] = names[at]
+  }
+
+  by_day
 }
 
 fn find_outside_period<Row: Record>(exports: [Export<Row>], events: [Event]) -> List<Disagreement> {

@@ -314,7 +314,14 @@ fn are_separate<Row: Record>(exports: [Export<Row>], provisional: Batch, final: 
   first = final.export_indexes[0]
   first_end = exports[first].period.last
   provisional.exports_from(first)
-    .any(index => exports[index].period.last >= first_end or final.export_indexes.has(index))
+    .any(index => exports[index].period.last >= first_end or final.is_in(index))
+}
+
+fn Batch.is_in(self, export_index: Size) -> Bool {
+  claim result == @export_indexes.has(export_index)
+
+  at = @export_indexes.partition_point(index => index < export_index)
+  @export_indexes.get(at) == export_index
 }
 
 // Skips the batch's earlier exports, of which there may be thousands, and it's asked for every

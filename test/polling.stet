@@ -94,7 +94,7 @@ fn grows_evenly(habit: Habit, order: Order) -> Bool {
   Console.print("{habit}, {order}: {few.ms()} ms, and {many.ms()} ms for four times as many")
 
   // This leaves room for a busy machine.
-  many <= few * 6 + 1s
+  many <= few * 6 + 2s
 }
 
 fn main() {
