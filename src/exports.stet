@@ -71,6 +71,22 @@ pub fn first_copies_by_name<Row: Record>(
     every name: Text { result.get(name) == first_copy_of(exports, distinct, name) }
   }
 
+  var positions = Map<Text, Size>()
+  for at, first in distinct {
+    invariant if are_distinct_of(distinct, exports) {
+      every name, found in positions { first_copy_of(exports, distinct, name) == found }
+    }
+
+    prove if are_distinct_of(distinct, exports) {
+      first_copy_of(exports, distinct, first.name) == at
+    }
+
+    positions[first.name] = at
+  }
+
+  // Only a repeat under a new name makes it worth hashing every row.
+  if exports.all(given => positions.has(given.name)) { return positions }
+
   var by_contents = Map<Contents<Row>, Size>()
   for at, first in distinct {
     invariant every contents, found in by_contents {
@@ -80,7 +96,6 @@ pub fn first_copies_by_name<Row: Record>(
     by_contents[contents_of(first)] = at
   }
 
-  var positions = Map<Text, Size>()
   for at, given in exports {
     invariant if are_distinct_of(distinct, exports) {
       every name, found in positions { first_copy_of(exports, distinct, name) == found }
@@ -88,6 +103,7 @@ pub fn first_copies_by_name<Row: Record>(
 
     invariant every done in exports[..at] { positions.has(done.name) }
 
+    if positions.has(given.name) { continue }
     positions[given.name] =
       by_contents.get(contents_of(given)) else panic("each export has a first copy")
   }
