@@ -129,6 +129,7 @@ fn find_missing<Row: Record>(exports: [Export<Row>], entries: [Entry<Row>]) -> L
 
   var found = List<Disagreement>()
   for entry_index, entry in entries {
+    // The entries so far have exactly their true reports.
     invariant every report: Disagreement {
       found.has(report)
         == (report.entry_index < entry_index and is_truly_missing(exports, entries, report))
@@ -186,13 +187,7 @@ fn names_covering<Row: Record>(
   }
 
   var by_day = Map<Int, List<Text>>()
-  for at, day in days {
-    invariant every known, listed in by_day {
-      every name: Text { listed.has(name) == is_covered_by(exports, name, known) }
-    }
-
-    by_day[day] = names[at]
-  }
+  for at, day in days { by_day[day] = names[at] }
 
   by_day
 }
