@@ -1,7 +1,7 @@
 # Notes
 
 ## Open questions about the spec
-- **Is the sign that `same_sign` reads a lasting field?** It's taken to be one, so two rows whose cells are of different kinds aren't copies of one row. That only shows if the column is neither stable nor lasting, as when an amount that isn't stable is blank in one export and filled in in the next. Otherwise a memo could decide whether a hold was merged with a charge or a refund, and so what it's paired with, against rule 18.
+- **Is the sign that `same_sign` reads a lasting field?** It's taken to be one, so two rows whose cells are of different kinds aren't copies of one row. That only shows if the column is neither stable nor lasting, as when an amount that isn't stable is blank in one export and not in the next. Otherwise a memo could decide whether a hold was merged with a charge or a refund, and so what it's paired with, against rule 18.
 
 ## Rules that must always hold
 1. Adding the same export twice changes nothing, in `join` or in `settle`, with `in_date_order` or without it.

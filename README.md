@@ -232,15 +232,30 @@ These are proved of `in_date_order`.
 
 | What | How |
 |-|-|
-| There are as many exact pairs as there can be, and then as many loose ones. They have the closest dates, unless that could lose a pair. | Against a search of every possible pairing, with generated exports and windows. Also against a simulated bank whose true history is known. |
+| There are as many exact pairs as there can be, and then as many loose ones. They have the closest dates, unless that could lose a pair. | Against a search of every possible pairing, with generated exports and windows. Also against a simulated bank whose true history is known. The search for the closest pairs is compared with the standard library's, on generated networks. |
 | Fields that are neither stable nor lasting don't change the number of entries, unless they make one export a repeat of another. | On generated exports and windows. A simulated bank with four cards, whose memos come and go, has to give each purchase once, on its own card. |
 | Adding a statement of final rows that an earlier export has doesn't change the number of entries. | On generated exports and windows. |
 | A purchase that a pair hides isn't lost without a warning. | With a simulated bank that cancels nothing, and downloads that may not overlap, the history is never short by more purchases than it has `unconfirmed_pairs`. |
 | `possible_repeats` | Against its rule on generated exports, and against what really happened when days are cut at either end or both. |
-| Which look-alike is merged with which, which version is shown, the order of the other results, that nothing is reported twice, and `:outside_period` | On examples and generated exports. |
+| Equal look-alikes are merged first, and the rest in the order of their files. | On generated exports, each against the one lined up before it. |
+| Which version is shown, the order of the other results, that nothing is reported twice, and `:outside_period` | On examples and generated exports. |
 | The kept rows are the ones that really happened, and `kept_rows()` returns them. | With a simulated bank that cancels holds, and downloads that overlap, the kept rows of each finished day are the bank's own. All of `settle` is also compared with a slow model, on generated exports and decisions. |
 | With `in_date_order`, the version shown and the order of entries, sources and disagreements go by that order. | Shuffled exports have to give what the slow model gives for the same exports in order. A shuffled folder of the simulated bank's downloads, at most one a day, has to give the bank's own rows. |
 | Reading CSV with `columns` | Generated files, with their columns shuffled and padded, have to give the same entries as the rows that they were written from. |
 | `same_sign` | On every two of a list of cells of each kind, with the option and without it. |
-| Speed | test/large.stet joins a million rows, which takes about a second or less. It also settles half a million rows with ten thousand decisions. That takes about as long as joining them, or up to twice as long (0.4 s) if every row is withdrawn. Ten years of daily downloads, shuffled and taken in date order, take about as long as they do in order (0.8 s). That script has no rows with lasting fields, or whose amounts change when they post. A million of those can take from a few seconds to over a minute (REVIEWS.md, bug 2). |
+| Speed | test/large.stet joins a million rows, which takes about a second or less. It also settles half a million rows with ten thousand decisions. That takes about as long as joining them, or up to twice as long (0.4 s) if every row is withdrawn. Ten years of daily downloads, shuffled and taken in date order, take about as long as they do in order (0.8 s). test/tips.stet and test/polling.stet check how the time grows with tips and with many exports (below). |
 | A program can import this without proving anything about its rows | test/importer.sh proves one whose `Record` may panic. |
+
+## Speed
+**Many small downloads.** Ten years of hourly ones (87,600 exports, mostly repeats) settle in about 0.1 s, with `in_date_order` or without it. 100,000 that all differ take under half a second. Twice as many take about twice as long.
+
+**Tips.** These times are for daily downloads of the last 5 days, with one payee, 19 amounts and about 50 purchases a day, of which one in five is tipped. Ten years is 1.4 million rows. They include reading the CSV, and each is the middle one of three accounts.
+
+| Lasting fields | `days_after` | 10 years, no tips | 5 years | 10 years | 20 years |
+|-|-|-|-|-|-|
+| The payee | 7 | 4.9 s | 2.4 s | 6.5 s | 10.6 s |
+| The payee | 30 | 5.0 s | 3.7 s | 7.8 s | 16.6 s |
+| None | 7 | 3.1 s | 1.6 s | 3.1 s | 5.7 s |
+| None | 30 | 2.6 s | 1.9 s | 4.5 s | 9.5 s |
+
+With a window of 30 days, the time can grow faster than the history, since making room for one more pair may mean moving others over years. With lasting fields, going from 10 years to 20 took from two to four times as long, by the account and the type of row, and at worst 22 s.

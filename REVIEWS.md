@@ -1,4 +1,5 @@
 # Reviews
+Bugs 1 to 5 have since been mended. The owner chose to leave the gaps as they behave.
 
 ## 2027-01-08, at 72f1273
 Everything here was seen by calling the package from a separate program. Days are in March 2026, with whole days and the default window unless said. "The hold" is a pending hotel row of 100.00 on the 8th.
