@@ -44,7 +44,8 @@ data Node {
 
 data Visit { node: Int, distance: Int }
 
-fn is_nearer(a: Visit, b: Visit) -> Bool { a.distance < b.distance }
+// Without the node, a tie would fall by whatever else is on the heap.
+fn is_nearer(a: Visit, b: Visit) -> Bool { (a.distance, a.node) < (b.distance, b.node) }
 
 type Network {
   nodes: List<Node>,

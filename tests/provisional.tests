@@ -126,6 +126,32 @@ test "an exact match leaves its nearest provisional row to a loose one that has 
   expect sources_of(history) == ["a0 b0", "a1 b1"] and history.disagreements == []
 }
 
+fn dinner(day: Int, cents: Int, card: Int?, is_pending: Bool = false) -> Payment {
+  Payment { day, payee: "diner", cents, card, is_pending }
+}
+
+// Either of the holds on card 2 could take the exact match, and leave the other to be loose.
+fn tied_pairs(bystander: Int?) -> List<Text> {
+  last_rows = [
+    dinner(1, 900, 2),
+    dinner(2, 900, 1),
+    dinner(4, 100, bystander, true),
+    dinner(2, 350, 2),
+  ]
+  exports = [
+    download("a", days(1, 1), [dinner(1, 900, 2, true)]),
+    download("b", days(1, 1), [dinner(4, 900, none, true), dinner(1, 100, bystander)]),
+    download("c", days(1, 1), [dinner(2, 900, 2, true)]),
+    download("d", days(1, 1), last_rows),
+  ]
+
+  sources_of(stitch.join(exports, Window { days_before: 2, days_after: 1 }))
+}
+
+test "this tie falls the same way whether or not some rows that can't pair have a card" {
+  expect tied_pairs(bystander: 3) == tied_pairs(bystander: none)
+}
+
 test "a final row that has replaced an exact match can't replace a loose one too" {
   history = stitch.join([
     download("a", days(1, 7), [pending(7, "diner", 1000)]),
