@@ -31,7 +31,7 @@ pub spec fn goes_before<Row: Record>(a: Export<Row>, b: Export<Row>) -> Bool {
   a.name < b.name
 }
 
-// Rule 14.
+// Rule 13.
 pub spec fn never_end_sooner<Row: Record>(exports: [Export<Row>]) -> Bool {
   every at, given in exports {
     every earlier in 0..at {

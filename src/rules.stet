@@ -187,7 +187,7 @@ pub spec fn lists_provisional_row<Row: Record>(given: Export<Row>, entry: Entry<
   any source in entry.sources { source.export_name == given.name and source.is_provisional }
 }
 
-// Rule 17. This doesn't go by `look_alike`, so that it holds whatever that says.
+// The last part of rule 4. This doesn't go by `look_alike`, so that it holds whatever that says.
 pub spec fn keeps_lasting_fields_apart<Row: Record>(
   exports: [Export<Row>],
   entry: Entry<Row>,
@@ -201,7 +201,7 @@ pub spec fn keeps_lasting_fields_apart<Row: Record>(
   }
 }
 
-// Rules 2, 3, 4, 6, 10 and 17 together.
+// Rules 2, 3, 4, 6 and 10 together.
 pub spec fn are_kept<Row: Record>(
   exports: [Export<Row>],
   entries: [Entry<Row>],

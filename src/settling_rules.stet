@@ -123,8 +123,8 @@ pub spec fn is_open<Row: Record>(
     and not is_late_arrival(exports, history, report)
 }
 
-// Rules 12 and 13. These go by the exports' periods and the entry's sources, so that they don't
-// trust the disagreements or the rules above.
+// Rule 12. This goes by the exports' periods and the entry's sources, so that it doesn't trust the
+// disagreements or the rules above.
 pub spec fn may_be_dropped<Row: Record>(
   exports: [Export<Row>],
   decisions: [Decision],
