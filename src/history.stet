@@ -30,6 +30,8 @@ pub data History<Row> {
 // include any provisional rows that it replaced.
 pub data Entry<Row> { row: Row, sources: List<Source> }
 
+// Whether this export lists the entry, in its final form or a provisional one. An export that was
+// left out as a repeat lists nothing.
 pub fn Entry.is_from(self, export_name: Str) -> Bool {
   @sources.any(source => source.export_name == export_name)
 }

@@ -114,3 +114,24 @@ test "an exact match crosses cards, unless the card is stable too" {
   by_card = across_cards(Layout { ..bank(), stable: ["Payee", "Amount", "Card"] })
   expect sources_of(by_card.history) == ["a0", "b0"]
 }
+
+// The tip makes the first card's amount equal to the second card's hold.
+fn tipped_on_two_cards(layout: Layout) -> Settlement<columns.Row> {
+  stitch.settle([
+    file("a", days(1, 8), [held(7, 20, "1111"), held(8, 24, "2222")], layout),
+    file("b", days(8, 20), [posted(9, 24, "1111"), posted(10, 28, "2222")], layout),
+  ])
+}
+
+test "an exact match across cards leaves a hold beside its charge, unless the card is stable too" {
+  charges: List<Text> = [posted(9, 24, "1111"), posted(10, 28, "2222")]
+  crossed = tipped_on_two_cards(bank())
+  expect lines_of(crossed) == [held(7, 20, "1111")] + charges
+  expect sources_of(crossed.history) == ["a0", "a1 b0", "b1"]
+  expect is_undisputed(crossed) and crossed.history.unconfirmed_pairs == []
+
+  by_card = tipped_on_two_cards(Layout { ..bank(), stable: ["Payee", "Amount", "Card"] })
+  expect lines_of(by_card) == charges and sources_of(by_card.history) == ["a0 b0", "a1 b1"]
+  expect is_undisputed(by_card) and by_card.history.unconfirmed_pairs == [0]
+  expect crossed.history.gaps == [] and by_card.history.gaps == []
+}

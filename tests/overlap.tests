@@ -2,7 +2,7 @@ import random
 import stitch { Export, Gap, NameClash }
 import time { Date }
 import ./arbitrary { Joined }
-import ./samples { Payment, days, download, march, missing, paid, rows_of, sources_of }
+import ./samples { Payment, days, download, hold, march, missing, paid, rows_of, sources_of }
 
 test "no exports make an empty history" {
   history = stitch.join<Payment>([])
@@ -31,6 +31,17 @@ test "adding the same export twice changes nothing, whatever it's called" {
   b = download("b", days(5, 15), [paid(8, "cafe")])
   again = download(each("a", "a (1)"), a.period, a.rows)
   expect stitch.join([a, again, b, again]) == stitch.join([a, b])
+}
+
+test "an entry is from the exports that list it in either form, and not from a repeat" {
+  settled = stitch.settle([
+    download("a", days(1, 10), [hold()]),
+    download("a2", days(1, 10), [hold()]),
+    download("b", days(1, 20), [paid(9, "hotel", 10_000)]),
+  ])
+  [entry] = settled.history.entries else panic("there's one entry")
+  expect settled.kept == [0] and settled.history.disagreements == []
+  expect entry.is_from(each("a", "b")) and not entry.is_from(each("a2", "A", "z"))
 }
 
 test "different exports can't share a name" {
