@@ -3,6 +3,7 @@
 part proofs/overlap
 
 import ./exports { Export, Record, count_like, is_largest_count, look_alike }
+import ./lining_up { are_listings, line_up }
 import ./proofs/counting { at_most_one, count_by_holder, is_wanted_at }
 
 // A row's position in a list of exports.
@@ -126,32 +127,7 @@ fn merge_group<Row: Record>(exports: [Export<Row>], places: [Place]) -> List<Eve
 
   claim if is_group { are_shown_from_one_export(result) }
 
-  var listings = listings_of(places)
-  spec unaligned = listings
-  line_up(exports, edit listings)
-  prove if is_group { are_listings_of(listings, places) } by {
-    reordering_keeps_listings(unaligned, listings, places)
-  }
-
-  merge_listings(listings)
-}
-
-// Splits look-alikes by their exports, with the shortest listing first.
-fn listings_of(places: [Place]) -> List<List<Place>> {
-  claim if has_no_repeats(places) { are_listings_of(result, places) }
-
-  by_export = places.group_by(place => place.export_index)
-  var listings = by_export.values()
-
-  prove if has_no_repeats(places) {
-    every listing in listings {
-      has_no_repeats(listing)
-        and every place in listing { place.export_index == export_of(listing) }
-    }
-  }
-
-  listings.sort_by_int(listing => listing.size)
-  listings
+  merge_listings(line_up(exports, places))
 }
 
 fn all_places<Row: Record>(exports: [Export<Row>]) -> List<Place> {
@@ -177,122 +153,6 @@ fn all_places<Row: Record>(exports: [Export<Row>]) -> List<Place> {
 // Rows with the same identity are look-alikes, and only counting can tell how many there were.
 fn identity<Row: Record>(row: Row) -> (Int, Bool, Row.Stable, Row.Lasting?) {
   (row.date().day_number(), row.is_provisional(), row.stable_fields(), row.lasting_fields())
-}
-
-// Reorders each export's look-alikes, so that rows that are equal in every field have the same
-// position. This decides which rows are merged, and never how many.
-fn line_up<Row: Record>(exports: [Export<Row>], edit listings: List<List<Place>>) {
-  claim are_reordered(listings, old listings)
-
-  if listings.all(listing => listing.size == 1) { return }
-  var outdated = Map<Row, List<Int>>()
-  for at in 1..listings.size {
-    // The previous listing's positions aren't in its file's order, since it was lined up too. These
-    // lists are popped, so they have the first row's position last.
-    previous = listings[at - 1]
-    var vacancies = List.filled_by(listings[at].size, nth => nth)
-    vacancies[..previous.size].sort_by_int(nth => previous[nth].row_index)
-    vacancies.reverse()
-
-    var latest = Map<Row, List<Int>>()
-    for nth in vacancies.last_items(previous.size) {
-      latest.get_or_insert(row_at(exports, previous[nth]), []).push(nth)
-    }
-
-    listings[at] = lined_up(exports, listings[at], edit latest, edit outdated, vacancies)
-
-    // A version of a row that this export doesn't have may be back in the next.
-    if at + 1 < listings.size {
-      for row, positions in latest {
-        if not positions.is_empty() { outdated.get_or_insert(row, []).extend(positions) }
-      }
-    }
-  }
-}
-
-// A row takes the position of its equal in the latest listing, or else in an earlier one. The
-// others fill the vacancies that remain.
-fn lined_up<Row: Record>(
-  exports: [Export<Row>],
-  listing: [Place],
-  edit latest: Map<Row, List<Int>>,
-  edit outdated: Map<Row, List<Int>>,
-  take vacancies: List<Int>,
-) -> List<Place> {
-  claim is_permutation(result, listing)
-
-  var slots = List<Place?>.filled(listing.size, none)
-  changed = place_equals(exports, listing, edit latest, edit slots)
-  others = place_equals(exports, changed, edit outdated, edit slots)
-  filled_in(slots, others, vacancies)
-}
-
-// Puts each row in a free slot where it's wanted, and returns those that have none.
-fn place_equals<Row: Record>(
-  exports: [Export<Row>],
-  places: [Place],
-  edit wanted_at: Map<Row, List<Int>>,
-  edit slots: List<Place?>,
-) -> List<Place> {
-  claim every place: Place {
-    slots.count_of(some(place)) + result.count_of(place)
-      == (old slots).count_of(some(place)) + places.count_of(place)
-  }
-
-  var others = List<Place>(), passed = List<(Place, Int)>()
-  for done, place in places {
-    invariant every one: Place {
-      slots.count_of(some(one)) + others.count_of(one)
-        == (old slots).count_of(some(one)) + places[..done].count_of(one)
-    }
-
-    if edit wanted_at.get(row_at(exports, place)) is some(positions)
-        and pop_free(edit positions, slots, taken => passed.push((place, taken))) is some(at) {
-      slots[at] = place
-    } else {
-      others.push(place)
-    }
-  }
-
-  // A slot that's taken in this listing may be free in the next.
-  for (place, at) in reverse passed { wanted_at[row_at(exports, place)].push(at) }
-
-  others
-}
-
-fn pop_free(edit positions: List<Int>, slots: [Place?], on_taken: fn(Int)) -> Int? {
-  claim if result is some(at) { 0 <= at < slots.size and slots[at] is none }
-
-  while positions.pop() is some(at) {
-    if slots[at] is none { return at }
-    on_taken(at)
-  }
-
-  none
-}
-
-fn filled_in(take slots: List<Place?>, others: [Place], take vacancies: List<Int>) -> List<Place> {
-  claim every place: Place {
-    result.count_of(place) == (old slots).count_of(some(place)) + others.count_of(place)
-  }
-
-  for done, place in others {
-    invariant every one: Place {
-      slots.count_of(some(one)) == (old slots).count_of(some(one)) + others[..done].count_of(one)
-    }
-
-    at = pop_free(edit vacancies, slots, _ => {}) else panic("there's a slot for each row")
-    slots[at] = place
-  }
-
-  var places = List<Place>()
-  for at, slot in slots {
-    invariant every one: Place { places.count_of(one) == slots[..at].count_of(some(one)) }
-
-    places.push(slot else panic("there's a row for each slot"))
-  }
-
-  places
 }
 
 // Each listing has one export's look-alikes, and the shortest listing comes first. The nth rows of
