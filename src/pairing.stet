@@ -12,13 +12,28 @@ import ./overlap {
 // How far a final row's date may be from that of the provisional row that it replaces.
 pub data Window { days_before: u16 = 0, days_after: u16 = 7 }
 
+// The unpaired events that match each other in some fields, by their indexes.
+data Group { provisionals: List<Int> = [], finals: List<Int> = [] }
+
 // Events that pairing can't tell apart. Treating them as one node keeps a thousand look-alikes on
 // each side from needing a million edges.
 data Batch { day: Int, export_indexes: List<Size>, event_indexes: List<Int> }
   where export_indexes.is_sorted()
 
-// The indexes of two events, or of two batches.
+// A group whose events are in batches. Each list of them is in order of day.
+data Pool { provisionals: List<Batch>, finals: List<Batch>, links: List<Link> }
+
+// Two batches of a pool whose events may be paired, by their indexes in it.
+data Link { provisional_batch: Int, final_batch: Int }
+
+// Two events, by their indexes.
 data Pair { provisional: Int, final: Int }
+
+// These two return the fields that rows have to share, to match exactly and to match loosely.
+
+fn exact_fields<Row: Record>(row: Row) -> Row.Stable? { row.stable_fields() }
+
+fn loose_fields<Row: Record>(row: Row) -> Row.Lasting? { row.lasting_fields() }
 
 // Folds each provisional event that has a final form into that form. Exact matches are made first,
 // so that a looser match can't break one up, but they leave it the events that they can spare.
@@ -32,8 +47,8 @@ pub fn replace_provisional<Row: Record>(
   }
 
   for_loose_pairs = set_aside(exports, events, window)
-  replace_by(exports, edit events, window, row => some(row.stable_fields()), for_loose_pairs)
-  replace_by(exports, edit events, window, row => row.lasting_fields())
+  replace_by(exports, edit events, window, exact_fields, for_loose_pairs)
+  replace_by(exports, edit events, window, loose_fields)
 }
 
 fn replace_by<Row: Record, Fields: Key + Copy + Owned>(
@@ -87,7 +102,7 @@ fn find_pairs<Row: Record, Fields: Key + Copy + Owned>(
   events: [Event],
   window: Window,
   fields_to_match: fn(Row) -> Fields?,
-  left_out: Set<Int>,
+  left_out: Set<Int> = Set(),
 ) -> List<Pair> {
   spec is_sound = only_matches(fields_to_match)
 
@@ -97,18 +112,16 @@ fn find_pairs<Row: Record, Fields: Key + Copy + Owned>(
 
   claim share_no_event(result)
 
-  provisionals = candidates_by(exports, events, true, fields_to_match, left_out)
-  finals = candidates_by(exports, events, false, fields_to_match, left_out)
+  groups = groups_by(exports, events, fields_to_match, left_out)
   var pairs = List<Pair>()
-  for fields, waiting in provisionals {
+  for fields, group in groups {
     invariant every pair in pairs {
       fields_at(exports, events, pair.provisional, fields_to_match) is some(done)
         and fields_at(exports, events, pair.final, fields_to_match) == done
         and not _rest.has(done)
     }
 
-    candidates = finals.get(fields) else continue
-    found = pair_events(exports, events, waiting, candidates, window)
+    found = pair_events(exports, events, group, window)
     prove every pair in found {
       is_candidate(exports, events, pair.provisional, true, fields_to_match, fields)
         and is_candidate(exports, events, pair.final, false, fields_to_match, fields)
@@ -120,56 +133,73 @@ fn find_pairs<Row: Record, Fields: Key + Copy + Owned>(
   pairs
 }
 
-// Groups the unpaired events that are provisional, or those that are final, by these fields.
-fn candidates_by<Row: Record, Fields: Key + Copy + Owned>(
+// Returns a group for each value of these fields that both provisional and final events have.
+fn groups_by<Row: Record, Fields: Key + Copy + Owned>(
   exports: [Export<Row>],
   events: [Event],
-  is_provisional: Bool,
   fields_to_match: fn(Row) -> Fields?,
   left_out: Set<Int> = Set(),
-) -> Map<Fields, List<Int>> {
-  claim every fields, chosen in result {
-    chosen.all_distinct(index => index) and every index in chosen {
-      is_candidate(exports, events, index, is_provisional, fields_to_match, fields)
-    }
+) -> Map<Fields, Group> {
+  claim every fields, group in result {
+    is_group_of(exports, events, group, fields_to_match, fields)
   }
 
-  var groups = Map<Fields, List<Int>>()
+  var groups = Map<Fields, Group>()
   for at, event in events {
-    invariant every fields, chosen in groups {
-      chosen.all_distinct(index => index) and every index in chosen {
-        index < at and is_candidate(exports, events, index, is_provisional, fields_to_match, fields)
-      }
+    invariant every fields, group in groups {
+      is_group_of(exports, events, group, fields_to_match, fields)
+        and group.provisionals.all(index => index < at)
+        and group.finals.is_empty()
     }
 
     row = row_at(exports, event.shown)
-    if event.is_paired or row.is_provisional() != is_provisional or left_out.has(at) { continue }
+    if event.is_paired or not row.is_provisional() or left_out.has(at) { continue }
     fields = fields_to_match(row) else continue
-    groups.get_or_insert(fields, []).push(at)
+    groups.get_or_insert(fields, Group {}).provisionals.push(at)
   }
 
+  for at, event in events {
+    invariant every fields, group in groups {
+      is_group_of(exports, events, group, fields_to_match, fields)
+        and group.finals.all(index => index < at)
+    }
+
+    row = row_at(exports, event.shown)
+    if event.is_paired or row.is_provisional() or left_out.has(at) { continue }
+    fields = fields_to_match(row) else continue
+    if edit groups.get(fields) is some(group) { group.finals.push(at) }
+  }
+
+  groups.retain((_, group) => not group.finals.is_empty())
   groups
 }
 
 fn pair_events<Row: Record>(
   exports: [Export<Row>],
   events: [Event],
-  waiting: [Int],
-  candidates: [Int],
+  group: Group,
   window: Window,
 ) -> List<Pair> {
-  claim if waiting.all_distinct(index => index) and candidates.all_distinct(index => index) {
-    share_no_event(result)
-  }
-
+  claim if has_each_event_once(group) { share_no_event(result) }
   claim every pair in result {
-    waiting.has(pair.provisional)
-      and candidates.has(pair.final)
+    group.provisionals.has(pair.provisional)
+      and group.finals.has(pair.final)
       and are_near_and_apart(exports, events, pair, window)
   }
 
-  provisionals = batches(exports, events, waiting)
-  pair_batches(exports, provisionals, batches(exports, events, candidates), window)
+  pool_of(exports, events, group, window).closest_pairs()
+}
+
+fn pool_of<Row: Record>(
+  exports: [Export<Row>],
+  events: [Event],
+  group: Group,
+  window: Window,
+) -> Pool {
+  provisionals = batches(exports, events, group.provisionals)
+  finals = batches(exports, events, group.finals)
+  links = possible_links(exports, provisionals, finals, window)
+  Pool { provisionals, finals, links }
 }
 
 // Returns the batches of the chosen events, in order of day.
@@ -232,65 +262,54 @@ fn batches<Row: Record>(exports: [Export<Row>], events: [Event], chosen: [Int]) 
 
 // Returns as many pairs of events as there can be, and of those, the closest in time. Giving each
 // provisional row the nearest final one wouldn't do, as that may be another's only choice.
-fn pair_batches<Row: Record>(
-  exports: [Export<Row>],
-  provisionals: [Batch],
-  finals: [Batch],
-  window: Window,
-) -> List<Pair> {
-  spec is_sound = are_disjoint(provisionals) and are_disjoint(finals) and are_in_order(finals)
+fn Pool.closest_pairs(self) -> List<Pair> {
+  spec is_sound = are_disjoint(@provisionals) and are_disjoint(@finals)
 
   claim if is_sound { share_no_event(result) }
-  claim if are_in_order(finals) {
-    every pair in result { is_from_a_link(exports, provisionals, finals, pair, window) }
-  }
+  claim every pair in result { @links.any(link => @joins(link, pair)) }
 
-  links = possible_links(exports, provisionals, finals, window)
-  counts = pairs_per_link(provisionals, finals, links)
+  counts = @pairs_per_link()
 
   var pairs = List<Pair>()
-  var provisionals_used = List.filled(provisionals.size, 0)
-  var finals_used = List.filled(finals.size, 0)
-  for at, link in links {
+  var provisionals_used = List.filled(@provisionals.size, 0)
+  var finals_used = List.filled(@finals.size, 0)
+  for at, link in @links {
     invariant if is_sound { share_no_event(pairs) }
-    invariant if are_in_order(finals) {
-      every pair in pairs { is_from_a_link(exports, provisionals, finals, pair, window) }
-    }
-
+    invariant every pair in pairs { @links.any(done => @joins(done, pair)) }
     invariant if is_sound {
       every pair in pairs {
-        is_used(provisionals, provisionals_used, pair.provisional)
-          and is_used(finals, finals_used, pair.final)
+        is_used(@provisionals, provisionals_used, pair.provisional)
+          and is_used(@finals, finals_used, pair.final)
       }
     }
 
+    (from, to) = (link.provisional_batch, link.final_batch)
     for _ in 0..counts[at] {
       pairs.push(Pair {
-        provisional: provisionals[link.provisional].event_indexes[provisionals_used[link.provisional]],
-        final: finals[link.final].event_indexes[finals_used[link.final]],
+        provisional: @provisionals[from].event_indexes[provisionals_used[from]],
+        final: @finals[to].event_indexes[finals_used[to]],
       })
 
-      provisionals_used[link.provisional] += 1
-      finals_used[link.final] += 1
+      provisionals_used[from] += 1
+      finals_used[to] += 1
     }
   }
 
   pairs
 }
 
-// Returns the pairs of batches whose events may be paired.
 fn possible_links<Row: Record>(
   exports: [Export<Row>],
   provisionals: [Batch],
   finals: [Batch],
   window: Window,
-) -> List<Pair> {
+) -> List<Link> {
   claim if are_in_order(finals) {
     every link in result { is_link(exports, provisionals, finals, link, window) }
   }
 
-  var links = List<Pair>()
-  for provisional, batch in provisionals {
+  var links = List<Link>()
+  for provisional_batch, batch in provisionals {
     invariant if are_in_order(finals) {
       every link in links { is_link(exports, provisionals, finals, link, window) }
     }
@@ -299,8 +318,10 @@ fn possible_links<Row: Record>(
     latest = batch.day + window.days_after
     start = finals.partition_point(other => other.day < earliest)
     end = finals.partition_point(other => other.day <= latest)
-    for final in start..end {
-      if not are_separate(exports, batch, finals[final]) { links.push(Pair { provisional, final }) }
+    for final_batch in start..end {
+      if not are_separate(exports, batch, finals[final_batch]) {
+        links.push(Link { provisional_batch, final_batch })
+      }
     }
   }
 
@@ -334,37 +355,37 @@ fn Batch.exports_from(self, first: Int) -> [Size] {
 
 // Finds the cheapest maximum flow from the provisional batches to the final ones. A link costs the
 // square of its delay, so that look-alikes become final in the order in which they happened.
-fn pairs_per_link(provisionals: [Batch], finals: [Batch], links: [Pair]) -> List<Int> {
-  first_final = provisionals.size
-  sink = first_final + finals.size
+fn Pool.pairs_per_link(self) -> List<Int> {
+  first_final = @provisionals.size
+  sink = first_final + @finals.size
 
-  var edges = links.map(link => {
-    delay = finals[link.final].day - provisionals[link.provisional].day
+  var edges = @links.map(link => {
+    delay = @finals[link.final_batch].day - @provisionals[link.provisional_batch].day
     Edge {
-      from: link.provisional,
-      to: first_final + link.final,
-      capacity: provisionals[link.provisional].event_indexes.size,
+      from: link.provisional_batch,
+      to: first_final + link.final_batch,
+      capacity: @provisionals[link.provisional_batch].event_indexes.size,
       cost: delay * delay,
     }
   })
 
   // Room for one more pair takes at most one new link from each batch, so it costs less than this.
-  unpaired_cost = 1 + provisionals.size * (edges.map(edge => edge.cost).max() else 0)
+  unpaired_cost = 1 + @provisionals.size * (edges.map(edge => edge.cost).max() else 0)
   var supplies = List<Supply>()
-  for at, batch in provisionals {
+  for at, batch in @provisionals {
     amount = batch.event_indexes.size
     supplies.push(Supply { node: at, amount })
     edges.push(Edge { from: at, to: sink, capacity: amount, cost: unpaired_cost })
   }
 
-  for at, batch in finals {
+  for at, batch in @finals {
     edges.push(Edge { from: first_final + at, to: sink, capacity: batch.event_indexes.size })
   }
 
   // In order of day, each batch would join the end of a queue that may be years long, and have to
   // search all of it. Reversing the days' bits scatters them, so only the last few meet long ones.
-  supplies.sort_by_int(supply => u32.wrap(provisionals[supply.node].day).reverse_bits())
-  cheapest_flow(sink + 1, edges, supplies, sink)[..links.size]
+  supplies.sort_by_int(supply => u32.wrap(@provisionals[supply.node].day).reverse_bits())
+  cheapest_flow(sink + 1, edges, supplies, sink)[..@links.size]
 }
 
 // Whether the final row matches the provisional one, and is close enough in time to replace it.

@@ -11,14 +11,14 @@ data Routes { node_count: Int, edges: List<Edge> = [] }
 fn set_aside<Row: Record>(exports: [Export<Row>], events: [Event], window: Window) -> Set<Int> {
   sink = events.size
   var routes = Routes { node_count: events.size + 1 }
-  routes.add_matches(exports, events, window, row => row.lasting_fields())
+  routes.add_matches(exports, events, window, loose_fields)
   loose_edges = routes.edges.size
   if loose_edges == 0 { return Set() }
-  routes.add_matches(exports, events, window, row => some(row.stable_fields()))
+  routes.add_matches(exports, events, window, exact_fields)
 
   // The flow starts from the closest exact pairs, so each has an edge that takes it back.
   var is_matched = List.filled(events.size, false)
-  for pair in find_pairs(exports, events, window, row => some(row.stable_fields()), Set()) {
+  for pair in find_pairs(exports, events, window, exact_fields) {
     is_matched[pair.provisional] = true
     is_matched[pair.final] = true
     routes.edges.push(Edge { from: pair.final, to: pair.provisional, capacity: 1 })
@@ -79,20 +79,17 @@ fn Routes.add_matches<Row: Record, Fields: Key + Copy + Owned>(
   window: Window,
   fields_to_match: fn(Row) -> Fields?,
 ) {
-  finals_by_fields = candidates_by(exports, events, false, fields_to_match)
-  for fields, waiting in candidates_by(exports, events, true, fields_to_match) {
-    candidates = finals_by_fields.get(fields) else continue
-    provisionals = batches(exports, events, waiting)
-    finals = batches(exports, events, candidates)
+  for _, group in groups_by(exports, events, fields_to_match) {
+    Pool { provisionals, finals, links } = pool_of(exports, events, group, window)
     first_provisional = @node_count
     first_final = first_provisional + provisionals.size
     @node_count = first_final + finals.size
 
-    for link in possible_links(exports, provisionals, finals, window) {
+    for link in links {
       @edges.push(Edge {
-        from: first_provisional + link.provisional,
-        to: first_final + link.final,
-        capacity: provisionals[link.provisional].event_indexes.size,
+        from: first_provisional + link.provisional_batch,
+        to: first_final + link.final_batch,
+        capacity: provisionals[link.provisional_batch].event_indexes.size,
       })
     }
 

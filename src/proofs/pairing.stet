@@ -44,6 +44,24 @@ spec fn is_candidate<Row: Record, Fields: Key + Copy + Owned>(
     and fields_of(row) == fields
 }
 
+spec fn has_each_event_once(group: Group) -> Bool {
+  group.provisionals.all_distinct(index => index) and group.finals.all_distinct(index => index)
+}
+
+spec fn is_group_of<Row: Record, Fields: Key + Copy + Owned>(
+  exports: [Export<Row>],
+  events: [Event],
+  group: Group,
+  fields_of: fn(Row) -> Fields?,
+  fields: Fields,
+) -> Bool {
+  has_each_event_once(group)
+    and (every at in group.provisionals {
+      is_candidate(exports, events, at, true, fields_of, fields)
+    })
+    and every at in group.finals { is_candidate(exports, events, at, false, fields_of, fields) }
+}
+
 spec fn share_no_export(a: Event, b: Event) -> Bool {
   every one in a.places {
     every other in b.places { one.export_index != other.export_index }
@@ -157,28 +175,20 @@ spec fn is_link<Row: Record>(
   exports: [Export<Row>],
   provisionals: [Batch],
   finals: [Batch],
-  link: Pair,
+  link: Link,
   window: Window,
 ) -> Bool {
-  0 <= link.provisional < provisionals.size
-    and 0 <= link.final < finals.size
-    and can_link(exports, provisionals[link.provisional], finals[link.final], window)
+  0 <= link.provisional_batch < provisionals.size
+    and 0 <= link.final_batch < finals.size
+    and can_link(exports, provisionals[link.provisional_batch], finals[link.final_batch], window)
 }
 
-spec fn is_from_a_link<Row: Record>(
-  exports: [Export<Row>],
-  provisionals: [Batch],
-  finals: [Batch],
-  pair: Pair,
-  window: Window,
-) -> Bool {
-  any provisional in provisionals {
-    any final in finals {
-      provisional.event_indexes.has(pair.provisional)
-        and final.event_indexes.has(pair.final)
-        and can_link(exports, provisional, final, window)
-    }
-  }
+// Whether the pair's events are in the link's batches.
+spec fn Pool.joins(self, link: Link, pair: Pair) -> Bool {
+  0 <= link.provisional_batch < @provisionals.size
+    and 0 <= link.final_batch < @finals.size
+    and @provisionals[link.provisional_batch].event_indexes.has(pair.provisional)
+    and @finals[link.final_batch].event_indexes.has(pair.final)
 }
 
 spec fn have_same_rows<Row: Record>(exports: [Export<Row>], a: [Event], b: [Event]) -> Bool {
