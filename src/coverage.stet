@@ -1,6 +1,7 @@
-// Says whether any of many periods covers a day, without a look at each.
+// Says whether any of many exports covers a day, and which ones do, without a look at each.
 
-import ./period { Period, fully_covers, touches }
+import ./exports { Export, Record }
+import ./period { DayPart, Period, covered_part, fully_covers, touches }
 
 pub fn whole_days(periods: [Period]) -> Days {
   claim every day: Int {
@@ -61,4 +62,52 @@ fn Days.new(take spans: List<Span>) -> Days {
 pub fn Days.has(self, day: Int) -> Bool {
   begun = @firsts.partition_point(first => first <= day)
   begun > 0 and day <= @reaches[begun - 1]
+}
+
+// Returns the names of the exports that fully cover each of these days, in the exports' order.
+pub fn names_covering<Row: Record>(
+  exports: [Export<Row>],
+  take days: List<Int>,
+) -> Map<Int, List<Text>> {
+  claim every day, names in result {
+    every name: Text { names.has(name) == is_covered_by(exports, name, day) }
+  }
+
+  days.sort()
+  days.dedup()
+  var names = List.filled(days.size, List<Text>())
+  for done, given in exports {
+    invariant names.size == days.size and every nth, day in days {
+      every name: Text {
+        names[nth].has(name) == is_covered_by(exports[..done], name, day)
+      }
+    }
+
+    start = days.partition_point(day => day < given.period.first.day_number())
+    end = days.partition_point(day => day <= given.period.last.day_number())
+    for at in start..end {
+      invariant names.size == days.size and every nth, day in days {
+        every name: Text {
+          is_added = nth < at and name == given.name and fully_covers(given.period, day)
+          names[nth].has(name) == (is_added or is_covered_by(exports[..done], name, day))
+        }
+      }
+
+      if covered_part(given.period, days[at]) is :whole { names[at].push(given.name) }
+    }
+  }
+
+  var by_day = Map<Int, List<Text>>()
+  for at, day in days { by_day[day] = names[at] }
+
+  by_day
+}
+
+// The part of the row's day that this export covers.
+pub fn part_of_day<Row: Record>(given: Export<Row>, row: Row) -> DayPart {
+  covered_part(given.period, row.date().day_number())
+}
+
+pub spec fn is_covered_by<Row: Record>(exports: [Export<Row>], name: Str, day: Int) -> Bool {
+  any given in exports { given.name == name and fully_covers(given.period, day) }
 }

@@ -388,6 +388,12 @@ fn Pool.pairs_per_link(self) -> List<Int> {
   cheapest_flow(sink + 1, edges, supplies, sink)[..@links.size]
 }
 
+// Returns the provisional row that the event's final one replaced, if there is one.
+pub fn replaced_row<Row: Record>(exports: [Export<Row>], event: Event) -> read Row? {
+  if not event.is_paired { return none }
+  row_at(exports, try event.places.first_where(place => row_at(exports, place).is_provisional()))
+}
+
 // Whether the final row matches the provisional one, and is close enough in time to replace it.
 pub spec fn may_become<Row: Record>(provisional: Row, final: Row, window: Window) -> Bool {
   provisional.is_provisional()

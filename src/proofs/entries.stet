@@ -1,8 +1,8 @@
 // Carries what's known about the events over to the entries that are made from them.
 
-part of history
+part of entries
 
-spec fn are_events_of<Row: Record>(
+pub spec fn are_events_of<Row: Record>(
   exports: [Export<Row>],
   events: [Event],
   window: Window,
@@ -60,7 +60,11 @@ proof fn reordered_event_is_the_same<Row: Record>(
   claim is_one_thing(exports, event, window) and has_same_rows(exports, event, original)
 }
 
-spec fn is_entry_of<Row: Record>(exports: [Export<Row>], event: Event, entry: Entry<Row>) -> Bool {
+pub spec fn is_entry_of<Row: Record>(
+  exports: [Export<Row>],
+  event: Event,
+  entry: Entry<Row>,
+) -> Bool {
   overlap.is_place(exports, event.shown)
     and entry.row == overlap.row_of(exports, event.shown)
     and entry.sources.size == event.places.size
@@ -129,7 +133,7 @@ proof fn entry_keeps_the_rules<Row: Record>(
   }
 }
 
-proof fn entries_keep_the_rules<Row: Record>(
+pub proof fn entries_keep_the_rules<Row: Record>(
   exports: [Export<Row>],
   events: [Event],
   entries: [Entry<Row>],
@@ -177,16 +181,4 @@ proof fn entries_keep_the_rules<Row: Record>(
         == entries.count(entry => look_alike(entry.row, row))
     }
   }
-}
-
-// What `rules.is_unconfirmed` says of an entry, said of its event.
-spec fn lacks_confirmation<Row: Record>(exports: [Export<Row>], event: Event) -> Bool {
-  event.is_paired
-    and event.places.first_where(place => overlap.is_provisional_at(exports, place))
-      is some(replaced)
-    and every place in event.places {
-      day = overlap.row_of(exports, replaced).date().day_number()
-      not (overlap.is_final_at(exports, place)
-        and fully_covers(exports[place.export_index].period, day))
-    }
 }
