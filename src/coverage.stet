@@ -3,7 +3,27 @@
 import ./exports { Export, Record }
 import ./period { DayPart, Period, covered_part, fully_covers, touches }
 
-pub fn whole_days(periods: [Period]) -> Days {
+// The days that some periods cover between them.
+pub type Coverage {
+  pub readonly periods: List<Period>,
+  // The days that any of them covers fully, and the days that any covers at all.
+  pub readonly whole: Days,
+  pub readonly touched: Days,
+}
+  claim every day: Int {
+    @whole.has(day) == @periods.any(period => fully_covers(period, day))
+  }
+  claim every day: Int {
+    @touched.has(day) == @periods.any(period => touches(period, day))
+  }
+
+pub fn Coverage.new(take periods: List<Period>) -> Coverage {
+  claim result.periods == old periods
+
+  Coverage { whole: whole_days(periods), touched: touched_days(periods), periods }
+}
+
+fn whole_days(periods: [Period]) -> Days {
   claim every day: Int {
     result.has(day) == periods.any(period => fully_covers(period, day))
   }
@@ -14,7 +34,7 @@ pub fn whole_days(periods: [Period]) -> Days {
   }))
 }
 
-pub fn touched_days(periods: [Period]) -> Days {
+fn touched_days(periods: [Period]) -> Days {
   claim every day: Int {
     result.has(day) == periods.any(period => touches(period, day))
   }

@@ -1,7 +1,7 @@
 // Finds the days that no export fully covers.
 
 import time { Date }
-import ./coverage { touched_days, whole_days }
+import ./coverage { Coverage }
 import ./period { Period, fully_covers, touches }
 
 // A run of days, including both ends, that no export fully covers. If `is_partly_covered`, some
@@ -10,11 +10,11 @@ pub data Gap { first: Date, last: Date, is_partly_covered: Bool }
   where first.day_number() <= last.day_number()
 
 // Returns the gaps between the earliest day of any period and the latest, in order.
-pub fn find_gaps(periods: [Period]) -> List<Gap> {
-  claim are_gaps_of(result, periods)
+pub fn find_gaps(covered: Coverage) -> List<Gap> {
+  claim are_gaps_of(result, covered.periods)
 
+  Coverage { periods, whole, touched } = covered
   if periods.is_empty() { return [] }
-  (whole, touched) = (whole_days(periods), touched_days(periods))
   changes = changes_of(periods)
   prove every period in periods {
     (first, last) = (period.first.day_number(), period.last.day_number())

@@ -1,35 +1,37 @@
 import ../tests/samples { days, march }
 
+fn gaps_of(periods: [Period]) -> List<Gap> { find_gaps(Coverage(periods)) }
+
 fn gap(first: Int, last: Int, is_partly_covered: Bool = false) -> Gap {
   Gap { first: march(first), last: march(last), is_partly_covered }
 }
 
 test "periods that meet, overlap or nest leave no gap" {
-  expect find_gaps([]) == []
-  expect find_gaps([days(1, 5), days(6, 9)]) == []
-  expect find_gaps([days(15, 25), days(1, 20), days(3, 4)]) == []
+  expect gaps_of([]) == []
+  expect gaps_of([days(1, 5), days(6, 9)]) == []
+  expect gaps_of([days(15, 25), days(1, 20), days(3, 4)]) == []
 }
 
 test "the days between periods are gaps" {
-  expect find_gaps([days(20, 25), days(1, 5), days(7, 9)]) == [gap(6, 6), gap(10, 19)]
+  expect gaps_of([days(20, 25), days(1, 5), days(7, 9)]) == [gap(6, 6), gap(10, 19)]
 }
 
 test "a partly covered day is a gap of its own" {
-  expect find_gaps([days(1, 5, ends_partway: true), days(9, 12)])
+  expect gaps_of([days(1, 5, ends_partway: true), days(9, 12)])
     == [gap(5, 5, is_partly_covered: true), gap(6, 8)]
 }
 
 test "two parts of a day aren't known to make a whole" {
   morning = days(1, 5, ends_partway: true)
-  expect find_gaps([morning, days(5, 9, starts_partway: true)])
+  expect gaps_of([morning, days(5, 9, starts_partway: true)])
     == [gap(5, 5, is_partly_covered: true)]
-  expect find_gaps([morning, days(5, 9)]) == []
+  expect gaps_of([morning, days(5, 9)]) == []
 }
 
 test "periods may reach the ends of the calendar" {
   first = Date { year: 0, month: 1, day: 1 }
   last = Date { year: 9999, month: 12, day: 31 }
-  expect find_gaps([Period { first, last, starts_partway: true, ends_partway: true }]) == [
+  expect gaps_of([Period { first, last, starts_partway: true, ends_partway: true }]) == [
     Gap { first, last: first, is_partly_covered: true },
     Gap { first: last, last, is_partly_covered: true },
   ]
@@ -61,5 +63,5 @@ test "gaps agree with a look at each day, and are as long as they can be" (
     expected.push(next)
   }
 
-  expect find_gaps(periods) == expected
+  expect gaps_of(periods) == expected
 }

@@ -1,6 +1,6 @@
 // What the caller gets back: one history, the sources of each row, and what needs a second look.
 
-import ./coverage { whole_days }
+import ./coverage { Coverage }
 import ./disagreements { find_missing, find_outside_period, is_truly_missing }
 import ./entries { are_events_of, entries_keep_the_rules, entries_of, put_in_order }
 import ./exports { Export, Record, have_distinct_names }
@@ -71,11 +71,11 @@ pub fn history_of<Row: Record>(
     entries_keep_the_rules(exports, events, entries, window)
   }
 
-  periods = exports.map(given => given.period)
+  covered = Coverage(exports.map(given => given.period))
   History {
-    gaps: find_gaps(periods),
+    gaps: find_gaps(covered),
     disagreements: find_missing(exports, entries) + find_outside_period(exports, events),
-    possible_repeats: find_possible_repeats(exports, whole_days(periods), events),
+    possible_repeats: find_possible_repeats(exports, covered.whole, events),
     unconfirmed_pairs: find_unconfirmed(exports, events),
     entries,
   }

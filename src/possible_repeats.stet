@@ -35,9 +35,10 @@ fn is_merged_in_doubt<Row: Record>(
   event: Event,
   row: Row,
 ) -> Bool {
+  if whole.has(row.date().day_number()) { return false }
   same_day = event.places.filter(place => row_at(exports, place).date() == row.date())
   parts = same_day.map(place => part_of_day(exports[place.export_index], row))
-  not must_nest(parts) and not whole.has(row.date().day_number())
+  not must_nest(parts)
 }
 
 // Whether one of these parts of a day is sure to contain the others, so that its count is right for
