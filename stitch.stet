@@ -37,9 +37,11 @@ pub type BackwardPeriod = period.BackwardPeriod
 pub type NameClash = input.NameClash
 pub type UnknownRow = deciding.UnknownRow
 
-// Joins exports into one history. Give the oldest download first, since a later export's version of
-// a row is preferred, and an earlier export's final rows don't replace its provisional ones. The
-// rows of an export may be in any order.
+// Joins exports into one history. Give the oldest download first, since an earlier export's final
+// rows don't replace a later one's provisional rows. The rows of an export may be in any order.
+//
+// A row is shown as it is in the export that has the most of its look-alikes. If several have as
+// many, that's the one taken last.
 //
 // With `in_date_order`, the exports are taken by last day instead, then with one that ends partway
 // first, and then by name. Of two that are the same, the first one given still counts.

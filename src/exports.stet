@@ -122,11 +122,11 @@ pub spec fn first_copy_of<Row: Record>(
 
 pub spec fn are_distinct_of<Row: Record>(distinct: [Export<Row>], exports: [Export<Row>]) -> Bool {
   not has_name_clash(exports)
-    and has_no_repeats(distinct)
+    and have_distinct_contents(distinct)
     and every first in distinct { exports.has(first) }
 }
 
-spec fn has_no_repeats<Row: Record>(exports: [Export<Row>]) -> Bool {
+spec fn have_distinct_contents<Row: Record>(exports: [Export<Row>]) -> Bool {
   every at, given in exports {
     every earlier in 0..at {
       exports[earlier].period != given.period or exports[earlier].rows != given.rows
@@ -146,10 +146,10 @@ pub spec fn have_distinct_names<Row: Record>(exports: [Export<Row>]) -> Bool {
 
 // The exports that count. Each of the others has the period and rows of one of these.
 pub spec fn first_of_each<Row: Record>(exports: [Export<Row>]) -> [Export<Row>] {
-  claim every kept in result { exports.has(kept) }
+  claim every first in result { exports.has(first) }
   claim every given in exports { has_copy(result, given) }
   claim has_name_clash(exports) or have_distinct_names(result)
-  claim has_no_repeats(result) and result.size <= exports.size
+  claim have_distinct_contents(result) and result.size <= exports.size
 
   last = exports.last() else return []
   earlier = exports[..exports.size - 1]

@@ -80,7 +80,7 @@ fn Network.new(node_count: Size, edges: [Edge]) -> Network {
 fn Network.search(edit self, start: Int, sink: Int) {
   @nodes[start].distance = 0
   @reached.push(start)
-  @rank(start)
+  rank(start, edit @nodes, edit @ranked)
 
   var distance = 0, done = 0
   while @nodes[sink].rank == 0 {
@@ -103,9 +103,10 @@ fn Network.search(edit self, start: Int, sink: Int) {
   }
 }
 
-fn Network.rank(edit self, node: Int) {
-  @ranked.push(node)
-  @nodes[node].rank = u32(@ranked.size)
+// This isn't a method of Network, since that couldn't be called during a loop over its arcs.
+fn rank(node: Int, edit nodes: List<Node>, edit ranked: List<Int>) {
+  ranked.push(node)
+  nodes[node].rank = u32(ranked.size)
 }
 
 fn Network.follow_arcs(edit self, node: Int, distance: Int) {
@@ -120,8 +121,7 @@ fn Network.follow_arcs(edit self, node: Int, distance: Int) {
     next.previous = u32(node)
     next.arc_index = u32(at)
     if total == distance {
-      @ranked.push(arc.to)
-      next.rank = u32(@ranked.size)
+      rank(arc.to, edit @nodes, edit @ranked)
     } else if not next.is_improved {
       next.is_improved = true
       @improved.push(arc.to)
@@ -142,7 +142,7 @@ fn Network.rank_nearest(edit self) -> Int {
   @improved.clear()
   nearest = @visits.peek()?.distance else panic("there's room for every supply")
   while @visits.peek() is some(Visit { node, distance }) and distance == nearest {
-    if @nodes[node].rank == 0 { @rank(node) }
+    if @nodes[node].rank == 0 { rank(node, edit @nodes, edit @ranked) }
     @visits.pop(is_nearer)
   }
 

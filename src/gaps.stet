@@ -82,11 +82,11 @@ fn add_gap(edit gaps: List<Gap>, gap: Gap) {
     gaps.any(one => one.has(day)) == (gap.has(day) or (old gaps).any(one => one.has(day)))
   }
 
-  claim every kept in gaps {
+  claim every after in gaps {
     every day: Int {
-      if kept.has(day) {
+      if after.has(day) {
         (old gaps + [gap]).any(
-          one => one.has(day) and one.is_partly_covered == kept.is_partly_covered
+          one => one.has(day) and one.is_partly_covered == after.is_partly_covered
         )
       }
     }

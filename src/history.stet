@@ -2,7 +2,7 @@
 
 import ./coverage { Coverage }
 import ./disagreements { find_missing, find_outside_period, is_truly_missing }
-import ./entries { are_events_of, entries_keep_the_rules, entries_of, put_in_order }
+import ./entries { are_events_of, entries_obey_the_rules, entries_of, put_in_order }
 import ./exports { Export, Record, have_distinct_names }
 import ./gaps { Gap, are_gaps_of, find_gaps }
 import ./overlap { Event, accounts_for_every_row }
@@ -57,7 +57,7 @@ pub fn history_of<Row: Record>(
 
   spec is_sound = have_distinct_names(exports) and are_events_of(exports, old events, window)
 
-  claim if is_sound { rules.are_kept(exports, result.entries, window) }
+  claim if is_sound { rules.are_obeyed(exports, result.entries, window) }
   claim if is_sound {
     rules.lists_unconfirmed_pairs(exports, result.entries, result.unconfirmed_pairs)
   }
@@ -67,8 +67,8 @@ pub fn history_of<Row: Record>(
 
   put_in_order(exports, edit events, window)
   entries = entries_of(exports, events)
-  prove if is_sound { rules.are_kept(exports, entries, window) } by {
-    entries_keep_the_rules(exports, events, entries, window)
+  prove if is_sound { rules.are_obeyed(exports, entries, window) } by {
+    entries_obey_the_rules(exports, events, entries, window)
   }
 
   covered = Coverage(exports.map(given => given.period))

@@ -6,11 +6,11 @@
 part proofs/lining_up
 
 import ./exports { Export, Record }
-import ./overlap { Place, has_no_repeats, row_at }
+import ./overlap { Place, are_distinct_places, row_at }
 
 // Exports are lined up one at a time, from the one with the fewest of these look-alikes.
 pub fn line_up<Row: Record>(exports: [Export<Row>], look_alikes: [Place]) -> List<List<Place>> {
-  claim if has_no_repeats(look_alikes) { are_listings_of(result, look_alikes) }
+  claim if are_distinct_places(look_alikes) { are_listings_of(result, look_alikes) }
 
   var listings = listings_of(look_alikes)
   if listings.all(listing => listing.size == 1) { return listings }
@@ -24,7 +24,7 @@ pub fn line_up<Row: Record>(exports: [Export<Row>], look_alikes: [Place]) -> Lis
     listings[at] = lined_up(exports, listing, listings[at - 1], edit seen)
   }
 
-  prove if has_no_repeats(look_alikes) { are_listings_of(listings, look_alikes) } by {
+  prove if are_distinct_places(look_alikes) { are_listings_of(listings, look_alikes) } by {
     reordering_keeps_listings(originals, listings, look_alikes)
   }
 
@@ -33,14 +33,14 @@ pub fn line_up<Row: Record>(exports: [Export<Row>], look_alikes: [Place]) -> Lis
 
 // Splits look-alikes by their exports, with the shortest listing first.
 fn listings_of(places: [Place]) -> List<List<Place>> {
-  claim if has_no_repeats(places) { are_listings_of(result, places) }
+  claim if are_distinct_places(places) { are_listings_of(result, places) }
 
   by_export = places.group_by(place => place.export_index)
   var listings = by_export.values()
 
-  prove if has_no_repeats(places) {
+  prove if are_distinct_places(places) {
     every listing in listings {
-      has_no_repeats(listing)
+      are_distinct_places(listing)
         and every place in listing { place.export_index == export_of(listing) }
     }
   }
@@ -153,7 +153,7 @@ data Sighting { export_index: Size, position: Int }
 type Sightings {
   // From the export that was lined up last to the first, and within one, in its file's order.
   untried: Deque<Sighting> = Deque(),
-  // Those whose positions other rows have, in the listing that's being lined up. They're kept apart
+  // Those whose positions other rows have, in the listing that's being lined up. They're set apart
   // so that thousands of identical rows don't each have to try them.
   blocked: List<Sighting> = [],
 }

@@ -58,7 +58,7 @@ pub fn find_events<Row: Record>(exports: [Export<Row>]) -> List<Event> {
   prove every row: Row {
     is_largest_count(exports, row, events_like(exports, events, row))
   } by {
-    largest_count_is_kept(exports, events, row)
+    largest_count_is_preserved(exports, events, row)
   }
 
   events
@@ -69,7 +69,7 @@ fn look_alikes<Row: Record>(exports: [Export<Row>]) -> List<List<Place>> {
     result.count(group => group.has(place)) == Int(is_place(exports, place))
   }
 
-  claim every group in result { has_no_repeats(group) }
+  claim every group in result { are_distinct_places(group) }
   claim every i, group in result {
     every j, other in result {
       every a in group {
@@ -82,7 +82,7 @@ fn look_alikes<Row: Record>(exports: [Export<Row>]) -> List<List<Place>> {
   var by_identity = Map<(Int, Bool, Row.Stable, Row.Lasting?), List<Place>>()
   for at, place in places {
     invariant every done in places[..at] { by_identity.has(identity_at(exports, done)) }
-    invariant every _, group in by_identity { has_no_repeats(group) }
+    invariant every _, group in by_identity { are_distinct_places(group) }
     invariant every key, group in by_identity {
       every one: Place {
         group.has(one) == (places[..at].has(one) and identity_at(exports, one) == key)
@@ -111,7 +111,7 @@ fn look_alikes<Row: Record>(exports: [Export<Row>]) -> List<List<Place>> {
 }
 
 fn merge_group<Row: Record>(exports: [Export<Row>], places: [Place]) -> List<Event> {
-  spec is_group = has_no_repeats(places) and every a in places {
+  spec is_group = are_distinct_places(places) and every a in places {
     every b in places { are_alike(exports, a, b) }
   }
 
@@ -131,7 +131,7 @@ fn merge_group<Row: Record>(exports: [Export<Row>], places: [Place]) -> List<Eve
 }
 
 fn all_places<Row: Record>(exports: [Export<Row>]) -> List<Place> {
-  claim has_no_repeats(result)
+  claim are_distinct_places(result)
   claim every place: Place { result.has(place) == is_place(exports, place) }
 
   var places = List<Place>()

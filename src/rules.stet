@@ -202,7 +202,7 @@ pub spec fn keeps_lasting_fields_apart<Row: Record>(
 }
 
 // Rules 2, 3, 4, 6 and 10 together.
-pub spec fn are_kept<Row: Record>(
+pub spec fn are_obeyed<Row: Record>(
   exports: [Export<Row>],
   entries: [Entry<Row>],
   window: Window,

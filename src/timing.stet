@@ -61,7 +61,7 @@ pub fn timings_of<Row: Record>(exports: [Export<Row>], history: History<Row>) ->
   timings
 }
 
-// What decides whether one export is later than another.
+// What decides whether one export is later than another. The position is in the order taken.
 data Rank { position: Size, last_day: Int }
 
 spec fn Rank.is_later_than(self, other: Rank) -> Bool {
@@ -100,9 +100,9 @@ fn ranks_by_name<Row: Record>(exports: [Export<Row>]) -> Map<Text, Rank> {
 type Listers {
   // In ascending order.
   last_days: List<Int>,
-  // For each of those, the greatest position of an export from there on.
-  last_given: List<Size>,
-} where last_given.size == last_days.size
+  // For each of those, the position in the order taken of the last export from there on.
+  last_taken: List<Size>,
+} where last_taken.size == last_days.size
 
 fn Listers.new(take ranks: List<Rank>) -> Listers {
   claim every other: Rank {
@@ -114,22 +114,22 @@ fn Listers.new(take ranks: List<Rank>) -> Listers {
   }
 
   ranks.sort_by_int(rank => rank.last_day)
-  var last_given = ranks.map(rank => rank.position)
+  var last_taken = ranks.map(rank => rank.position)
   for at in reverse 1..ranks.size {
     invariant every from in 0..ranks.size {
-      any nth in from..ranks.size { ranks[nth].position == last_given[from] }
+      any nth in from..ranks.size { ranks[nth].position == last_taken[from] }
     }
 
     invariant every from in 0..ranks.size {
       every nth in from..ranks.size {
-        if nth == from or from >= at - 1 { ranks[nth].position <= last_given[from] }
+        if nth == from or from >= at - 1 { ranks[nth].position <= last_taken[from] }
       }
     }
 
-    last_given[at - 1] = max(last_given[at - 1], last_given[at])
+    last_taken[at - 1] = max(last_taken[at - 1], last_taken[at])
   }
 
-  Listers { last_days: ranks.map(rank => rank.last_day), last_given }
+  Listers { last_days: ranks.map(rank => rank.last_day), last_taken }
 }
 
 fn Listers.timing_of(self, lacking: Rank) -> Timing {
@@ -139,12 +139,12 @@ fn Listers.timing_of(self, lacking: Rank) -> Timing {
 
 fn Listers.has_one_later_than(self, other: Rank) -> Bool {
   ending_sooner = @last_days.partition_point(day => day < other.last_day)
-  @last_given.get(ending_sooner) is some(position) and position > other.position
+  @last_taken.get(ending_sooner) is some(position) and position > other.position
 }
 
 fn Listers.are_all_earlier_than(self, other: Rank) -> Bool {
   last_day = @last_days.last() else return true
-  other.position > @last_given[0] and other.last_day >= last_day
+  other.position > @last_taken[0] and other.last_day >= last_day
 }
 
 pub spec fn are_timings_of<Row: Record>(

@@ -92,7 +92,7 @@ spec fn has_rows_of<Row: Record>(exports: [Export<Row>], event: Event, entry: En
     }
 }
 
-proof fn entry_keeps_the_rules<Row: Record>(
+proof fn entry_obeys_the_rules<Row: Record>(
   exports: [Export<Row>],
   event: Event,
   entry: Entry<Row>,
@@ -133,7 +133,7 @@ proof fn entry_keeps_the_rules<Row: Record>(
   }
 }
 
-pub proof fn entries_keep_the_rules<Row: Record>(
+pub proof fn entries_obey_the_rules<Row: Record>(
   exports: [Export<Row>],
   events: [Event],
   entries: [Entry<Row>],
@@ -144,7 +144,7 @@ pub proof fn entries_keep_the_rules<Row: Record>(
   require entries.size == events.size
     and every at, entry in entries { is_entry_of(exports, events[at], entry) }
 
-  claim rules.are_kept(exports, entries, window)
+  claim rules.are_obeyed(exports, entries, window)
   claim every at, entry in entries {
     rules.is_unconfirmed(exports, entry) == lacks_confirmation(exports, events[at])
   }
@@ -158,7 +158,7 @@ pub proof fn entries_keep_the_rules<Row: Record>(
       and rules.is_unconfirmed(exports, entry) == lacks_confirmation(exports, events[at])
       and has_rows_of(exports, events[at], entry)
   } by {
-    entry_keeps_the_rules(exports, events[at], entry, window)
+    entry_obeys_the_rules(exports, events[at], entry, window)
   }
 
   prove every export_index, given in exports {

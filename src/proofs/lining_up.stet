@@ -8,7 +8,7 @@ spec fn export_of(listing: [Place]) -> Int {
 
 pub spec fn are_listings(listings: [List<Place>]) -> Bool {
   listings.all_distinct(listing => export_of(listing)) and every listing in listings {
-    has_no_repeats(listing)
+    are_distinct_places(listing)
       and listing.size <= listings[listings.size - 1].size
       and every place in listing { place.export_index == export_of(listing) }
   }

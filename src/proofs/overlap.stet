@@ -27,7 +27,7 @@ spec fn identity_at<Row: Record>(
   identity(row_of(exports, place))
 }
 
-pub spec fn has_no_repeats(places: [Place]) -> Bool { places.all_distinct(place => place) }
+pub spec fn are_distinct_places(places: [Place]) -> Bool { places.all_distinct(place => place) }
 
 spec fn lists_from<Row: Record>(
   exports: [Export<Row>],
@@ -56,7 +56,7 @@ spec fn row_index_in(event: Event, export_index: Int) -> Int {
   found.row_index
 }
 
-proof fn export_count_is_kept<Row: Record>(
+proof fn export_count_is_preserved<Row: Record>(
   exports: [Export<Row>],
   events: [Event],
   row: Row,
@@ -94,7 +94,11 @@ proof fn export_count_is_kept<Row: Record>(
   )
 }
 
-proof fn largest_count_is_kept<Row: Record>(exports: [Export<Row>], events: [Event], row: Row) {
+proof fn largest_count_is_preserved<Row: Record>(
+  exports: [Export<Row>],
+  events: [Event],
+  row: Row,
+) {
   require exports.size <= 1 << 48
   require has_each_row_once(exports, events) and are_shown_together(exports, events)
   require every event in events { is_plain(exports, event) }
@@ -104,12 +108,12 @@ proof fn largest_count_is_kept<Row: Record>(exports: [Export<Row>], events: [Eve
   prove every at, given in exports {
     count_like(given, row) <= events_like(exports, events, row)
   } by {
-    export_count_is_kept(exports, events, row, at)
+    export_count_is_preserved(exports, events, row, at)
   }
 
   if events.first_where(event => lists(exports, event, row)) is some(first) {
     fullest = first.shown.export_index
-    export_count_is_kept(exports, events, row, fullest)
+    export_count_is_preserved(exports, events, row, fullest)
     prove every event in events {
       lists(exports, event, row) == are_alike(exports, event.shown, first.shown)
     }

@@ -242,9 +242,9 @@ proof fn a_pair_is_one_thing<Row: Record>(
 proof fn empty_events_have_no_rows<Row: Record>(
   exports: [Export<Row>],
   events: [Event],
-  kept: [Event],
+  remaining: [Event],
 ) {
-  require kept == events.filter(event => not event.places.is_empty())
+  require remaining == events.filter(event => not event.places.is_empty())
 
-  claim have_same_rows(exports, kept, events)
+  claim have_same_rows(exports, remaining, events)
 }

@@ -1,4 +1,4 @@
-// Shows that if the other rules are kept, no merge or pair can hide a missing row.
+// Shows that if the other rules are obeyed, no merge or pair can hide a missing row.
 
 part of rules
 
@@ -7,7 +7,7 @@ pub proof fn no_shortfall_is_hidden<Row: Record>(
   joined: History<Row>,
   window: Window,
 ) {
-  require have_distinct_names(exports) and are_kept(exports, joined.entries, window)
+  require have_distinct_names(exports) and are_obeyed(exports, joined.entries, window)
   require reports_what_is_missing(joined, exports)
 
   claim reports_each_shortfall(exports, joined, window)
@@ -150,7 +150,7 @@ proof fn shortfall_is_reported<Row: Record>(
 ) {
   require have_distinct_names(exports)
     and exports.has(given)
-    and are_kept(exports, joined.entries, window)
+    and are_obeyed(exports, joined.entries, window)
   require times_reported(joined, given.name, row)
     == joined.entries.count(entry => is_lacked(entry, given, row))
 
