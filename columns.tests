@@ -1,13 +1,4 @@
-import ./tests/samples { days, march, missing }
-
-fn bank() -> Layout {
-  Layout {
-    date: "Date",
-    stable: ["Payee", "Amount"],
-    provisional: Marker { column: "Status", value: "Pending" },
-    lasting: ["Payee"],
-  }
-}
+import ./tests/samples { bank, days, march, missing }
 
 test "exports are joined by their named columns, in whatever order and with whatever others" {
   earlier = """

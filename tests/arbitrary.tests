@@ -42,7 +42,7 @@ pub fn Joined.new(given: [Export<Payment>], window: Window = Window {}) -> Joine
   Joined { exports, window, history: stitch.join(given, window) }
 }
 
-pub fn joined(drawn: Drawn) -> Joined {
+pub fn join_drawn(drawn: Drawn) -> Joined {
   var given = List<Export<Payment>>()
   for at, one in drawn.exports {
     period =

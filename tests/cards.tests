@@ -1,8 +1,8 @@
 // Rows whose lasting fields differ aren't copies of one row. Here, they're on different cards.
 
 import stitch { Export, Period, Settlement }
-import ../columns { Layout, Marker }
-import ./samples { days, march, missing, sources_of }
+import ../columns { Layout }
+import ./samples { bank, days, march, missing, sources_of }
 
 fn held(day: Int, amount: Int, card: Str, memo: Str = "") -> Text {
   "{march(day)},Diner,{amount},Pending,{card},{memo}\n"
@@ -12,16 +12,14 @@ fn posted(day: Int, amount: Int, card: Str, memo: Str = "") -> Text {
   "{march(day)},Diner,{amount},Posted,{card},{memo}\n"
 }
 
-fn bank() -> Layout {
-  Layout {
-    date: "Date",
-    stable: ["Payee", "Amount"],
-    provisional: Marker { column: "Status", value: "Pending" },
-    lasting: ["Payee", "Card"],
-  }
-}
+fn with_cards() -> Layout { Layout { ..bank(), lasting: ["Payee", "Card"] } }
 
-fn file(name: Str, period: Period, lines: [Text], layout: Layout = bank()) -> Export<columns.Row> {
+fn file(
+  name: Str,
+  period: Period,
+  lines: [Text],
+  layout: Layout = with_cards(),
+) -> Export<columns.Row> {
   rows = columns.read_csv("Date,Payee,Amount,Status,Card,Memo\n{lines.join("")}", layout)
   Export { name, period, rows }
 }
@@ -86,7 +84,7 @@ test "a posted row that gains a memo stays on its own card" {
 }
 
 test "rows on different cards are two entries, and so are one with a card and one without" {
-  (layout, card) = each((bank(), "1111"), (Layout { ..bank(), lasting: ["Card"] }, ""))
+  (layout, card) = each((with_cards(), "1111"), (Layout { ..with_cards(), lasting: ["Card"] }, ""))
   (first, second) = (posted(5, 20, card), posted(5, 20, "2222"))
   settled = stitch.settle([
     file("a", days(1, 10), [first], layout),
@@ -107,11 +105,11 @@ fn across_cards(layout: Layout) -> Settlement<columns.Row> {
 }
 
 test "an exact match crosses cards, unless the card is stable too" {
-  settled = across_cards(bank())
+  settled = across_cards(with_cards())
   expect lines_of(settled) == [posted(9, 20, "2222")] and sources_of(settled.history) == ["a0 b0"]
   expect is_undisputed(settled) and settled.history.unconfirmed_pairs == []
 
-  by_card = across_cards(Layout { ..bank(), stable: ["Payee", "Amount", "Card"] })
+  by_card = across_cards(Layout { ..with_cards(), stable: ["Payee", "Amount", "Card"] })
   expect sources_of(by_card.history) == ["a0", "b0"]
 }
 
@@ -125,12 +123,12 @@ fn tipped_on_two_cards(layout: Layout) -> Settlement<columns.Row> {
 
 test "an exact match across cards leaves a hold beside its charge, unless the card is stable too" {
   charges: List<Text> = [posted(9, 24, "1111"), posted(10, 28, "2222")]
-  crossed = tipped_on_two_cards(bank())
+  crossed = tipped_on_two_cards(with_cards())
   expect lines_of(crossed) == [held(7, 20, "1111")] + charges
   expect sources_of(crossed.history) == ["a0", "a1 b0", "b1"]
   expect is_undisputed(crossed) and crossed.history.unconfirmed_pairs == []
 
-  by_card = tipped_on_two_cards(Layout { ..bank(), stable: ["Payee", "Amount", "Card"] })
+  by_card = tipped_on_two_cards(Layout { ..with_cards(), stable: ["Payee", "Amount", "Card"] })
   expect lines_of(by_card) == charges and sources_of(by_card.history) == ["a0 b0", "a1 b1"]
   expect is_undisputed(by_card) and by_card.history.unconfirmed_pairs == [0]
   expect crossed.history.gaps == [] and by_card.history.gaps == []

@@ -4,7 +4,7 @@ import csv
 import random
 import stitch { Export }
 import ../columns { Layout, LayoutError, Marker }
-import ./arbitrary { Drawn, joined }
+import ./arbitrary { Drawn, join_drawn }
 import ./samples { Payment, days, decided, drop, hold, march, paid, withdrawn }
 
 const header: List<Text> = ["Date", "Payee", "Amount", "Status", "Kind", "Memo"]
@@ -54,7 +54,7 @@ test "rows that are read from CSV join just as the caller's own type does" (
   seed: u64,
 ) {
   var rng = random.new(seed)
-  run = joined(drawn)
+  run = join_drawn(drawn)
   exports = run.exports.map(given => {
     separator: csv.Separator = if rng.below(2) == 0 { ',' } else { ';' }
     lines = [header] + given.rows.map(row => cells_of(edit rng, row))

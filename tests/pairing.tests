@@ -89,21 +89,26 @@ fn crowded_export(edit rng: random.Rng, nth: Int) -> Export<Payment> {
 }
 
 // One way to make the exact pairs, and the best loose pairs that it leaves room for.
-data Outcome { exact: Score, loose: Score }
+data Pairing { exact: Score, loose: Score }
 
 // Lists every way to make the exact pairs. The `passed` provisional forms were given no exact
 // partner.
-fn outcomes(run: Joined, provisionals: [Form], finals: [Form], passed: [Form]) -> List<Outcome> {
+fn all_pairings(
+  run: Joined,
+  provisionals: [Form],
+  finals: [Form],
+  passed: [Form],
+) -> List<Pairing> {
   first = provisionals.first() else {
     loose = best_score(passed, finals, (a, b) => can_pair(run, a, b, false))
-    return [Outcome { exact: Score {}, loose }]
+    return [Pairing { exact: Score {}, loose }]
   }
 
-  var found = outcomes(run, provisionals[1..], finals, passed + [first])
+  var found = all_pairings(run, provisionals[1..], finals, passed + [first])
   for at, final in finals {
     if not can_pair(run, first, final, true) { continue }
-    for rest in outcomes(run, provisionals[1..], finals[..at] + finals[at + 1..], passed) {
-      found.push(Outcome { ..rest, exact: rest.exact.with_pair(first, final) })
+    for rest in all_pairings(run, provisionals[1..], finals[..at] + finals[at + 1..], passed) {
+      found.push(Pairing { ..rest, exact: rest.exact.with_pair(first, final) })
     }
   }
 
@@ -119,7 +124,7 @@ test "no other pairing has more exact pairs, or else more pairs, or has closer d
     run = Joined(List.filled_by(2 + rng.below(3), nth => crowded_export(edit rng, nth)), window)
 
     var provisionals = forms(run, true), finals = forms(run, false)
-    ways = outcomes(run, provisionals, finals, [])
+    ways = all_pairings(run, provisionals, finals, [])
     closest_exact = best_score(provisionals, finals, (a, b) => can_pair(run, a, b, true))
     exact = take_pairs(edit provisionals, edit finals, (a, b) => can_pair(run, a, b, true))
     closest_loose = best_score(provisionals, finals, (a, b) => can_pair(run, a, b, false))

@@ -3,7 +3,7 @@ import time { Date }
 import ./samples { Payment, days, download, march, missing, paid, pending, rows_of, sources_of }
 
 // Joins a download from the middle of the 10th with one of the whole month.
-fn joined(earlier: [Payment], later: [Payment], window: Window = Window {}) -> History<Payment> {
+fn join_two(earlier: [Payment], later: [Payment], window: Window = Window {}) -> History<Payment> {
   stitch.join(
     [download("a", days(1, 10, ends_partway: true), earlier), download("b", days(1, 31), later)],
     window,
@@ -19,51 +19,52 @@ fn reports_nothing(history: History<Payment>) -> Bool {
 
 test "a final row replaces its provisional form, and neither is reported as missing" {
   final = paid(each(8, 9, 15), "cafe")
-  history = joined([pending(8, "cafe")], [final])
+  history = join_two([pending(8, "cafe")], [final])
   expect rows_of(history) == [final] and history.disagreements == []
   expect sources_of(history) == ["a0 b0"]
   expect history.entries[0].sources.map(source => source.is_provisional) == [true, false]
 }
 
 test "a row that stays provisional appears once" {
-  history = joined([pending(8, "cafe")], [pending(8, "cafe")])
+  history = join_two([pending(8, "cafe")], [pending(8, "cafe")])
   expect rows_of(history) == [pending(8, "cafe")] and history.disagreements == []
 }
 
 test "a provisional row that vanishes without a final form is kept and reported" {
   other = each(paid(16, "cafe"), paid(11, "bus"), paid(11, "cafe", 400))
-  history = joined([pending(8, "cafe")], [other])
+  history = join_two([pending(8, "cafe")], [other])
   expect rows_of(history) == [pending(8, "cafe"), other]
   expect history.disagreements == [missing(0, "b")]
 }
 
 test "the window can be widened in either direction" {
   waiting = [pending(8, "cafe")]
-  expect joined(waiting, [paid(7, "cafe")]).entries.size == 2
-  expect joined(waiting, [paid(7, "cafe")], Window { days_before: 1 }).entries.size == 1
-  expect joined(waiting, [paid(6, "cafe")], Window { days_before: 1 }).entries.size == 2
-  expect joined(waiting, [paid(30, "cafe")], Window { days_after: 22 }).entries.size == 1
+  expect join_two(waiting, [paid(7, "cafe")]).entries.size == 2
+  expect join_two(waiting, [paid(7, "cafe")], Window { days_before: 1 }).entries.size == 1
+  expect join_two(waiting, [paid(6, "cafe")], Window { days_before: 1 }).entries.size == 2
+  expect join_two(waiting, [paid(30, "cafe")], Window { days_after: 22 }).entries.size == 1
 }
 
 test "a final row replaces only one provisional row, and the nearer one" {
-  history = joined([pending(6, "cafe"), pending(8, "cafe"), pending(8, "cafe")], [paid(11, "cafe")])
+  history =
+    join_two([pending(6, "cafe"), pending(8, "cafe"), pending(8, "cafe")], [paid(11, "cafe")])
   expect sources_of(history) == ["a0", "a2", "a1 b0"]
   expect history.disagreements == [missing(0, "b"), missing(1, "b")]
 }
 
 test "a final row doesn't replace a provisional one that an export lists beside it" {
-  history = joined([pending(8, "cafe"), paid(9, "cafe")], [paid(9, "cafe")])
+  history = join_two([pending(8, "cafe"), paid(9, "cafe")], [paid(9, "cafe")])
   expect sources_of(history) == ["a0", "a1 b0"]
   expect history.disagreements == [missing(0, "b")]
 }
 
 test "a provisional row leaves its nearest final row to one that has no other choice" {
-  history = joined([pending(2, "cafe"), pending(9, "cafe")], [paid(9, "cafe"), paid(16, "cafe")])
+  history = join_two([pending(2, "cafe"), pending(9, "cafe")], [paid(9, "cafe"), paid(16, "cafe")])
   expect sources_of(history) == ["a0 b0", "a1 b1"] and history.disagreements == []
 }
 
 test "look-alikes become final in the order in which they happened" {
-  history = joined([pending(9, "cafe"), pending(8, "cafe")], [paid(11, "cafe"), paid(12, "cafe")])
+  history = join_two([pending(9, "cafe"), pending(8, "cafe")], [paid(11, "cafe"), paid(12, "cafe")])
   expect sources_of(history) == ["a1 b0", "a0 b1"]
 }
 
@@ -95,12 +96,12 @@ test "a row that becomes final on a partly covered day isn't a possible repeat" 
 }
 
 test "a row whose amount changes when it becomes final is paired by its lasting fields" {
-  history = joined([pending(8, "diner", 2000)], [paid(11, "diner", 2400)])
+  history = join_two([pending(8, "diner", 2000)], [paid(11, "diner", 2400)])
   expect rows_of(history) == [paid(11, "diner", 2400)] and history.disagreements == []
 }
 
 test "an exact match isn't broken up to make two loose ones" {
-  history = joined(
+  history = join_two(
     [pending(2, "diner", 1000), pending(8, "diner", 2000)],
     [paid(9, "diner", 2000), paid(14, "diner", 3000)],
   )
@@ -119,7 +120,7 @@ test "an exact match goes to the provisional row that can't have been the one wi
 }
 
 test "an exact match leaves its nearest provisional row to a loose one that has no other choice" {
-  history = joined(
+  history = join_two(
     [pending(3, "diner", 2000), pending(8, "diner", 2000)],
     [paid(10, "diner", 2000), paid(14, "diner", 2400)],
   )

@@ -2,7 +2,7 @@
 
 import random
 import stitch { Export, History, Period, Source }
-import ./arbitrary { Drawn, Joined, has_all_of, joined }
+import ./arbitrary { Drawn, Joined, has_all_of, join_drawn }
 import ./samples { Payment, days, download, paid, pending, sources_of }
 
 const coffee = paid(8, "cafe")
@@ -64,7 +64,7 @@ fn doubtful_entries(run: Joined) -> List<Size> {
 }
 
 test "exactly the entries that are merged from different parts of a day are listed" (drawn: Drawn) {
-  run = joined(drawn)
+  run = join_drawn(drawn)
   expect run.history.possible_repeats == doubtful_entries(run)
 }
 

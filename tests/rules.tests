@@ -1,7 +1,7 @@
 // Checks the rules in NOTES.md on arbitrary exports and windows.
 
 import stitch { Disagreement, Entry, Export, Source }
-import ./arbitrary { Day, Drawn, Joined, has_all_of, joined, look_alike, may_become }
+import ./arbitrary { Day, Drawn, Joined, has_all_of, join_drawn, look_alike, may_become }
 import ./samples { Payment, days, download }
 
 fn is_from(entry: Entry<Payment>, name: Str) -> Bool {
@@ -12,7 +12,7 @@ test "adding any export again, anywhere after it, changes nothing" (
   drawn: Drawn,
   repeats: List<(u8, u8, Bool)>,
 ) {
-  Joined { exports, window, history } = joined(drawn)
+  Joined { exports, window, history } = join_drawn(drawn)
   if exports.is_empty() { return }
   expect stitch.join(exports + exports, window) == history
 
@@ -30,7 +30,7 @@ test "adding any export again, anywhere after it, changes nothing" (
 test "each row is a source of exactly one entry, which no other row of its export shares" (
   drawn: Drawn,
 ) {
-  Joined { exports, history, .. } = joined(drawn)
+  Joined { exports, history, .. } = join_drawn(drawn)
   var expected = Set<Source>()
   for given in exports {
     expect history.entries.count(entry => is_from(entry, given.name)) == given.rows.size
@@ -44,7 +44,7 @@ test "each row is a source of exactly one entry, which no other row of its expor
 }
 
 test "an entry is one of its sources, and the others look like it or may become it" (drawn: Drawn) {
-  run = joined(drawn)
+  run = join_drawn(drawn)
   expect run.history.entries.map(entry => entry.row.day).is_sorted()
   for entry in run.history.entries {
     rows = entry.sources.map(source => run.row(source))
@@ -57,7 +57,7 @@ test "an entry is one of its sources, and the others look like it or may become 
 }
 
 test "a final row appears as often as in the export that has it most" (drawn: Drawn) {
-  Joined { exports, history, .. } = joined(drawn)
+  Joined { exports, history, .. } = join_drawn(drawn)
   for final in exports.flat_map(given => given.rows.filter(row => not row.is_pending)) {
     counts = exports.map(given => given.rows.count(row => look_alike(row, final)))
     expect counts.max() == history.entries.count(entry => look_alike(entry.row, final))
@@ -65,7 +65,7 @@ test "a final row appears as often as in the export that has it most" (drawn: Dr
 }
 
 test "no provisional row is left beside a final row that's free to replace it" (drawn: Drawn) {
-  run = joined(drawn)
+  run = join_drawn(drawn)
   Joined { exports, window, history } = run
   entries = history.entries
   for final in entries.filter(entry => not entry.sources.any(source => source.is_provisional)) {
@@ -79,7 +79,7 @@ test "no provisional row is left beside a final row that's free to replace it" (
 test "each provisional row of the latest export is still provisional in the history" (
   drawn: Drawn,
 ) {
-  Joined { exports, history, .. } = joined(drawn)
+  Joined { exports, history, .. } = join_drawn(drawn)
   latest = exports.last() else return
   if exports.any(given => given.period.last > latest.period.last) { return }
   for waiting in latest.rows.filter(row => row.is_pending) {
@@ -92,7 +92,7 @@ test "a statement of final rows that were already downloaded adds no entry and r
   drawn: Drawn,
   last_day: Day,
 ) {
-  Joined { exports, window, history } = joined(drawn)
+  Joined { exports, window, history } = join_drawn(drawn)
   for given in exports {
     rows = given.rows.filter(row => not row.is_pending and row.day <= last_day)
     statement = download("statement", days(1, last_day), rows)
@@ -101,7 +101,7 @@ test "a statement of final rows that were already downloaded adds no entry and r
 }
 
 test "exactly the missing rows and the rows outside their periods are reported" (drawn: Drawn) {
-  run = joined(drawn)
+  run = join_drawn(drawn)
   var expected = List<Disagreement>()
   for entry_index, entry in run.history.entries {
     for given in run.exports {
@@ -124,7 +124,7 @@ test "exactly the missing rows and the rows outside their periods are reported" 
 test "fields that are neither stable nor lasting never change how many entries there are" (
   drawn: Drawn,
 ) {
-  Joined { exports, window, history } = joined(drawn)
+  Joined { exports, window, history } = join_drawn(drawn)
 
   // The export's name keeps two exports that differed only in their memos from becoming the same.
   rewritten = exports.map(given => Export {
@@ -144,7 +144,7 @@ fn fullest_export(exports: [Export<Payment>], row: Payment) -> Int {
 test "entries are shown from the fullest export and in its order, with their sources in order" (
   drawn: Drawn,
 ) {
-  run = joined(drawn)
+  run = join_drawn(drawn)
   var positions = List<(Int, Int, Int)>()
   for entry in run.history.entries {
     fullest = fullest_export(run.exports, entry.row)

@@ -2,6 +2,7 @@
 
 import stitch { Decision, Disagreement, Dropped, Export, History, Period, Window }
 import time { Date }
+import ../columns { Layout, Marker }
 
 pub fn march(day: Int) -> Date { Date.of(2026, 3, day) else panic("March has no such day") }
 
@@ -45,6 +46,16 @@ pub fn pending(day: Int, payee: Str, cents: Int = 350) -> Payment {
 
 pub fn download(name: Str, period: Period, take rows: List<Payment>) -> Export<Payment> {
   Export { name, period, rows }
+}
+
+// The columns of a bank's CSV file.
+pub fn bank() -> Layout {
+  Layout {
+    date: "Date",
+    stable: ["Payee", "Amount"],
+    provisional: Marker { column: "Status", value: "Pending" },
+    lasting: ["Payee"],
+  }
 }
 
 pub fn rows_of(history: History<Payment>) -> List<Payment> {

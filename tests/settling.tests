@@ -2,7 +2,7 @@
 
 import random
 import stitch { Decision, Disagreement, Entry, Export, Settlement }
-import ./arbitrary { Drawn, Joined, joined }
+import ./arbitrary { Drawn, Joined, join_drawn }
 import ./samples { Payment, decided, withdrawn }
 
 data DrawnDecision { export_pick: u8, row_pick: u8, action: stitch.Action }
@@ -11,7 +11,7 @@ data DrawnDecision { export_pick: u8, row_pick: u8, action: stitch.Action }
 data Call { run: Joined, decisions: List<Decision>, withdraw_final: Bool }
 
 fn Call.new(drawn: Drawn, picks: [DrawnDecision], withdraw_final: Bool) -> Call {
-  run = joined(drawn)
+  run = join_drawn(drawn)
   with_rows = run.exports.filter(given => not given.rows.is_empty())
   if with_rows.is_empty() { return Call { run, decisions: [], withdraw_final } }
 
@@ -185,7 +185,7 @@ fn failure_of(exports: [Export<Payment>], decisions: [Decision], in_date_order: 
 
 test "in date order, a call fails just as it does in the order given" (drawn: Drawn, seed: u64) {
   // With few names, some of them clash, and some of the decisions name no row.
-  var rng = random.new(seed), exports = copy joined(drawn).exports.first_items(each(3, 6))
+  var rng = random.new(seed), exports = copy join_drawn(drawn).exports.first_items(each(3, 6))
   for edit given in exports { given.name = "{rng.below(5)}" }
   decisions = List.filled_by(rng.below(3), _ => samples.keep("{rng.below(5)}", rng.below(3)))
   expect failure_of(exports, decisions, true) == failure_of(exports, decisions, false)

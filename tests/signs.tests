@@ -1,27 +1,19 @@
 // A layout's `same_sign` keeps a refund from replacing a charge.
 
 import stitch { Export, History }
-import ../columns { Layout, LayoutError, Marker }
-import ./samples { days, missing, sources_of }
+import ../columns { Layout, LayoutError }
+import ./samples { bank, days, missing, sources_of }
 
-fn bank() -> Layout {
-  Layout {
-    date: "Date",
-    stable: ["Payee", "Amount"],
-    provisional: Marker { column: "Status", value: "Pending" },
-    lasting: ["Payee"],
-    same_sign: "Amount",
-  }
-}
+fn with_signs() -> Layout { Layout { ..bank(), same_sign: "Amount" } }
 
 const header = "Date,Payee,Amount,Status\n"
 
 // Joins a file that has one pending amount with a later one that has one posted amount.
-fn joined(
+fn join_amounts(
   pending: Str,
   posted: Str,
   payee: Str = "Diner",
-  layout: Layout = bank(),
+  layout: Layout = with_signs(),
 ) -> History<columns.Row> {
   earlier = columns.read_csv("{header}2026-03-09,{payee},{pending},Pending", layout)
   later = columns.read_csv("{header}2026-03-11,{payee},{posted},Posted", layout)
@@ -32,24 +24,24 @@ fn joined(
 }
 
 test "a pending charge isn't replaced by a refund, or by a row with no amount" {
-  history = joined("20.00", each("-15.00", "15.00-", "(15.00)", ""))
+  history = join_amounts("20.00", each("-15.00", "15.00-", "(15.00)", ""))
   expect sources_of(history) == ["a0", "b0"] and history.disagreements == [missing(0, "b")]
 }
 
 test "an amount may change if it keeps its sign" {
-  expect sources_of(joined("20.00", "24.00")) == ["a0 b0"]
-  expect sources_of(joined("-20.00", "(24.00)")) == ["a0 b0"]
+  expect sources_of(join_amounts("20.00", "24.00")) == ["a0 b0"]
+  expect sources_of(join_amounts("-20.00", "(24.00)")) == ["a0 b0"]
 }
 
 test "the sign alone doesn't pair two rows" {
-  expect joined("20.00", "24.00", payee: "").entries.size == 2
+  expect join_amounts("20.00", "24.00", payee: "").entries.size == 2
 
-  layout = Layout { ..bank(), lasting: each<List<Text>?>(none, []) }
-  expect joined("20.00", "24.00", layout: layout).entries.size == 2
+  layout = Layout { ..with_signs(), lasting: each<List<Text>?>(none, []) }
+  expect join_amounts("20.00", "24.00", layout: layout).entries.size == 2
 }
 
 test "a file without the sign's column is refused, even if there are no lasting columns" {
-  layout = Layout { ..bank(), same_sign: "Amt", lasting: each(bank().lasting, none) }
+  layout = Layout { ..with_signs(), same_sign: "Amt", lasting: each(with_signs().lasting, none) }
   row = each("", "2026-03-09,Diner,20.00,Pending", "2026-03-11,Diner,24.00,Posted")
   _ = columns.read_csv("{header}{row}", layout) catch LayoutError(problem) {
     expect "{problem}" == "there's no column called Amt"
@@ -70,14 +62,15 @@ test "with the option, rows are paired just if their cells are of one kind, and 
   (pending_kind, posted_kind) = (each(0..3), each(0..3))
   for pending in kinds[pending_kind] {
     for posted in kinds[posted_kind] {
-      expect joined(pending, posted).entries.size == if pending_kind == posted_kind { 1 } else { 2 }
-      expect joined(pending, posted, layout: Layout { ..bank(), same_sign: none }).entries.size == 1
+      expect join_amounts(pending, posted).entries.size
+        == if pending_kind == posted_kind { 1 } else { 2 }
+      expect join_amounts(pending, posted, layout: bank()).entries.size == 1
     }
   }
 }
 
 test "the sign is a lasting field, so a charge and a refund are two rows even if it isn't stable" {
-  layout = Layout { ..bank(), stable: ["Payee"] }
+  layout = Layout { ..with_signs(), stable: ["Payee"] }
   amount = each("24.00", "-20.00")
   exports = ["20.00", amount].map(cell => Export {
     name: cell,
@@ -89,7 +82,7 @@ test "the sign is a lasting field, so a charge and a refund are two rows even if
 }
 
 test "an exact match ignores the sign" {
-  layout = Layout { ..bank(), stable: ["Payee"], same_sign: " Amount " }
-  history = joined(kinds[each(0..3)][0], kinds[each(0..3)][0], layout: layout)
+  layout = Layout { ..with_signs(), stable: ["Payee"], same_sign: " Amount " }
+  history = join_amounts(kinds[each(0..3)][0], kinds[each(0..3)][0], layout: layout)
   expect sources_of(history) == ["a0 b0"]
 }
