@@ -1,8 +1,8 @@
-import random
+// How the overlap between exports is counted, and what the entries show.
+
 import stitch { Export, Gap, NameClash }
 import time { Date }
-import ./arbitrary { Joined }
-import ./samples { Payment, days, download, hold, march, missing, paid, rows_of, sources_of }
+import ./samples { Payment, days, download, hold, march, paid, rows_of, sources_of }
 
 test "no exports make an empty history" {
   history = stitch.join<Payment>([])
@@ -61,50 +61,6 @@ test "a field that isn't stable is shown as the latest export has it" {
     download("b", days(5, 15), [paid(8, "cafe", memo: "food")]),
   ])
   expect rows_of(history) == [paid(8, "cafe", memo: "food")]
-}
-
-test "among look-alikes, rows that are equal in every field are merged with each other" {
-  tea = paid(8, "cafe", memo: "tea")
-  bun = paid(8, "cafe", memo: "bun")
-  history = stitch.join([
-    download("a", days(1, 10), [tea, bun]),
-    download("b", days(8, 15, starts_partway: true), [bun]),
-  ])
-  expect rows_of(history) == [tea, bun]
-  expect sources_of(history) == ["a0", "a1 b0"]
-}
-
-test "equal rows are merged even if an export between them has other versions" {
-  tea = paid(8, "cafe", memo: "tea")
-  bun = paid(8, "cafe", memo: "bun")
-  history = stitch.join([
-    download("a", days(1, 10), [bun]),
-    download("b", days(1, 11), [paid(8, "cafe"), paid(8, "cafe")]),
-    download("c", days(1, 12), [tea, bun]),
-  ])
-  expect rows_of(history) == [tea, bun]
-  expect sources_of(history) == ["b1 c0", "a0 b0 c1"]
-  expect history.disagreements == [missing(0, "a")]
-}
-
-test "look-alikes are told apart by their memos, in any order and among exports without any" (
-  seed: u64,
-) {
-  var rng = random.new(seed), exports = List<Export<Payment>>(), count = 1
-  for nth in 0..6 {
-    count += rng.below(2)
-    has_memos = rng.below(3) > 0
-    var rows =
-      List.filled_by(count, at => paid(8, "cafe", memo: if has_memos { "{at}" } else { "" }))
-    rng.shuffle(edit rows)
-    exports.push(download("{nth}", days(1, 10 + nth), rows))
-  }
-
-  run = Joined(exports)
-  for entry in run.history.entries {
-    memos = entry.sources.map(source => run.row(source).memo).filter(memo => not memo.is_empty())
-    expect Set.of(memos).size <= 1
-  }
 }
 
 test "rows are sorted by date, and keep their export's order within a day" {

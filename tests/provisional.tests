@@ -131,17 +131,19 @@ fn dinner(day: Int, cents: Int, card: Int?, is_pending: Bool = false) -> Payment
   Payment { day, payee: "diner", cents, card, is_pending }
 }
 
-// Either of the holds on card 2 could take the exact match, and leave the other to be loose.
-fn tied_pairs(bystander: Int?) -> List<Text> {
+// Card 2 has holds of 900 in a and c, and charges of 900 and 350 in d. Either hold could take the
+// 900 and leave the 350 to the other, and the two ways are equally good. The rows of 100 are too
+// far apart to pair, whatever their card.
+fn sources_in_tie(bystander_card: Int?) -> List<Text> {
   last_rows = [
     dinner(1, 900, 2),
     dinner(2, 900, 1),
-    dinner(4, 100, bystander, true),
+    dinner(4, 100, bystander_card, true),
     dinner(2, 350, 2),
   ]
   exports = [
     download("a", days(1, 1), [dinner(1, 900, 2, true)]),
-    download("b", days(1, 1), [dinner(4, 900, none, true), dinner(1, 100, bystander)]),
+    download("b", days(1, 1), [dinner(4, 900, none, true), dinner(1, 100, bystander_card)]),
     download("c", days(1, 1), [dinner(2, 900, 2, true)]),
     download("d", days(1, 1), last_rows),
   ]
@@ -149,8 +151,8 @@ fn tied_pairs(bystander: Int?) -> List<Text> {
   sources_of(stitch.join(exports, Window { days_before: 2, days_after: 1 }))
 }
 
-test "this tie falls the same way whether or not some rows that can't pair have a card" {
-  expect tied_pairs(bystander: 3) == tied_pairs(bystander: none)
+test "if either of two holds could take an exact match, rows that can't pair don't decide which" {
+  expect sources_in_tie(bystander_card: 3) == sources_in_tie(bystander_card: none)
 }
 
 test "a final row that has replaced an exact match can't replace a loose one too" {
