@@ -1,5 +1,5 @@
 // This file is only here for its proofs. Generic code is proved for the types that it's given, and
-// this gives it a sample type and the rows that `columns` reads.
+// this gives it two sample types and the rows that `columns` reads.
 
 import time { Date }
 import ./columns
@@ -17,11 +17,28 @@ pub Payment is stitch.Record {
   fn lasting_fields(self) -> Int? { @card }
 }
 
+// This one has no lasting fields.
+pub data Booking { day: Date, guest: Text, note: Int, is_tentative: Bool }
+
+pub Booking is stitch.Record {
+  fn date(self) -> Date { @day }
+  fn stable_fields(self) -> Text { @guest }
+  fn is_provisional(self) -> Bool { @is_tentative }
+}
+
 pub fn join_payments(
   exports: [Export<Payment>],
   window: Window,
   in_date_order: Bool,
 ) -> History<Payment> fails NameClash {
+  stitch.join(exports, window, in_date_order)
+}
+
+pub fn join_bookings(
+  exports: [Export<Booking>],
+  window: Window,
+  in_date_order: Bool,
+) -> History<Booking> fails NameClash {
   stitch.join(exports, window, in_date_order)
 }
 
@@ -40,6 +57,16 @@ pub fn settle_payments(
   withdraw_final: Bool,
   in_date_order: Bool,
 ) -> Settlement<Payment> fails NameClash | UnknownRow {
+  stitch.settle(exports, window, decisions, withdraw_final, in_date_order)
+}
+
+pub fn settle_bookings(
+  exports: [Export<Booking>],
+  window: Window,
+  decisions: [Decision],
+  withdraw_final: Bool,
+  in_date_order: Bool,
+) -> Settlement<Booking> fails NameClash | UnknownRow {
   stitch.settle(exports, window, decisions, withdraw_final, in_date_order)
 }
 

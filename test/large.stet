@@ -1,35 +1,22 @@
 // Times join and settle on large inputs of several shapes, and checks the size of each result.
 
 import random
-import stitch { Decision, Export, Period }
-import time { Date }
-
-data Row { day: Date, payee: Text, balance: Int = 0, is_pending: Bool = false }
-
-Row is stitch.Record {
-  fn date(self) -> Date { @day }
-  fn stable_fields(self) -> Text { @payee }
-  fn is_provisional(self) -> Bool { @is_pending }
-}
+import stitch { Decision, Export }
+import ./harness { Row, date, days, is_too_slow, timed }
 
 fn download(first: Int, last: Int, take rows: List<Row>) -> Export<Row> {
-  period = Period(Date.from_day_number(first), Date.from_day_number(last))
-  Export { name: "days {first} to {last}", period, rows }
+  Export { name: "days {first} to {last}", period: days(first, last), rows }
 }
 
 // Every `step` days, the last `length` days are downloaded. Rows are pending for two days.
-fn rolling(days: Int, step: Int, length: Int, rows_per_day: Int) -> List<Export<Row>> {
-  List.filled_by(days / step, nth => {
+fn rolling(day_count: Int, step: Int, length: Int, rows_per_day: Int) -> List<Export<Row>> {
+  List.filled_by(day_count / step, nth => {
     last = (nth + 1) * step - 1
     first = max(0, last - length + 1)
     var rows = List<Row>()
     for day in first..=last {
       for at in 0..rows_per_day {
-        rows.push(Row {
-          day: Date.from_day_number(day),
-          payee: "shop {at % 40}",
-          is_pending: last - day < 2,
-        })
+        rows.push(Row { day: date(day), payee: "shop {at % 40}", is_pending: last - day < 2 })
       }
     }
 
@@ -40,7 +27,7 @@ fn rolling(days: Int, step: Int, length: Int, rows_per_day: Int) -> List<Export<
 // One day's rows, which differ only in their balances.
 fn look_alikes(count: Size, first_balance: Int, is_pending: Bool = false) -> List<Row> {
   List.filled_by(count, at => Row {
-    day: Date.from_day_number(0),
+    day: date(0),
     payee: "toll",
     balance: first_balance + at,
     is_pending,
@@ -50,10 +37,10 @@ fn look_alikes(count: Size, first_balance: Int, is_pending: Bool = false) -> Lis
 // One day is downloaded again and again, and each time one more of its look-alikes has become
 // final.
 fn polled(count: Size) -> List<Export<Row>> {
-  day = Date.from_day_number(0)
+  day = date(0)
   List.filled_by(count + 1, final_count => Export {
     name: "poll {final_count}",
-    period: Period { first: Date.from_day_number(-final_count), last: day },
+    period: days(-final_count, 0),
     rows: List.filled_by(count, at => Row { day, payee: "toll", is_pending: at >= final_count }),
   })
 }
@@ -67,14 +54,22 @@ fn flickering(downloads: Size, rows: Size) -> List<Export<Row>> {
   )
 }
 
+// Look-alikes whose balances are all 0, then all 1, and then half of each. In the last download,
+// each row with a 0 finds that the first half of its equals' positions are taken.
+fn changed_and_changed_back(count: Size) -> List<Export<Row>> {
+  List.filled_by(3, nth => {
+    rows =
+      List.filled_by(count, at => Row { day: date(0), balance: if nth < 2 { nth } else { at % 2 } })
+    download(0, nth, rows)
+  })
+}
+
 // Each shape takes a few seconds at most, so only work that grows much faster than the input gets
 // here.
 const time_limit = 20s
 
 fn measure(title: Str, exports: [Export<Row>], expected_entries: Int) {
-  start = Clock.monotonic()
-  history = stitch.join(exports)
-  elapsed = Clock.monotonic() - start
+  (history, elapsed) = timed(() => stitch.join(exports))
   if history.entries.size != expected_entries or not history.disagreements.is_empty() {
     panic("the history is wrong")
   }
@@ -96,11 +91,8 @@ fn many_drops(exports: [Export<Row>]) -> List<Decision> {
 
 fn measure_settling(title: Str, exports: [Export<Row>], kept: Int, open: Int) {
   decisions = many_drops(exports)
-  start = Clock.monotonic()
-  history = stitch.join(exports)
-  joined_at = Clock.monotonic()
-  settled = stitch.settle(exports, decisions: decisions)
-  (joining, settling) = (joined_at - start, Clock.monotonic() - joined_at)
+  (history, joining) = timed(() => stitch.join(exports))
+  (settled, settling) = timed(() => stitch.settle(exports, decisions: decisions))
   if settled.history != history or settled.kept.size != kept or settled.open.size != open {
     panic("the settlement is wrong")
   }
@@ -110,8 +102,8 @@ fn measure_settling(title: Str, exports: [Export<Row>], kept: Int, open: Int) {
     "{title}: {rows.with_commas()} rows, joined in {joining.ms()} ms and settled in {settling.ms()} ms"
   )
 
-  // This leaves room for a busy machine, but not for a search per decision or disagreement.
-  if settling > joining * 3 + 2s { panic("settling took too long") }
+  // This leaves no room for a search per decision or disagreement.
+  if is_too_slow(settling, joining, times: 3) { panic("settling took too long") }
 }
 
 // The exports have to be in date order already.
@@ -120,15 +112,15 @@ fn measure_shuffled(title: Str, exports: [Export<Row>]) {
   rng.shuffle(edit shuffled)
   decisions = many_drops(exports)
 
-  start = Clock.monotonic()
-  as_given = stitch.settle(exports, decisions: decisions)
-  halfway = Clock.monotonic()
-  by_date = stitch.settle(shuffled, decisions: decisions, in_date_order: true)
-  (in_order, out_of_order) = (halfway - start, Clock.monotonic() - halfway)
+  (as_given, in_order) = timed(() => stitch.settle(exports, decisions: decisions))
+  (by_date, out_of_order) =
+    timed(() => stitch.settle(shuffled, decisions: decisions, in_date_order: true))
   if by_date != as_given { panic("shuffling changed the settlement") }
 
   Console.print("{title}: settled in {in_order.ms()} ms in order, {out_of_order.ms()} ms shuffled")
-  if out_of_order > in_order * 2 + 2s { panic("putting the exports in order took too long") }
+  if is_too_slow(out_of_order, in_order, times: 2) {
+    panic("putting the exports in order took too long")
+  }
 }
 
 fn main() {
@@ -146,6 +138,7 @@ fn main() {
     count,
   )
   measure("look-alikes that all changed", [download(0, 0, look_alikes(count, count)), final], count)
+  measure("look-alikes that changed back", changed_and_changed_back(500_000), 500_000)
 
   // The first three downloads all begin on day 0, so 200 of the decisions fall on dropped entries.
   monthly = rolling(3600, step: 30, length: 90, rows_per_day: 50)

@@ -1,17 +1,7 @@
 // Times settle on many small downloads.
 
 import stitch { Decision, Export, Period }
-import time { Date }
-
-data Row { day: Date, payee: Text = "Diner", balance: Int = 0, is_pending: Bool = false }
-
-Row is stitch.Record {
-  fn date(self) -> Date { @day }
-  fn stable_fields(self) -> Text { @payee }
-  fn is_provisional(self) -> Bool { @is_pending }
-}
-
-fn date(day: Int) -> Date { Date.from_day_number(day) }
+import ./harness { Row, date, days, is_too_slow, timed }
 
 // There are 24 downloads a day, each of the last 5 days. The account has one row a day, so 23 of
 // them are repeats.
@@ -20,7 +10,7 @@ fn hourly(nth: Int) -> Export<Row> {
   first = max(0, today - 4)
   Export {
     name: "download {nth}",
-    period: Period { first: date(first), last: date(today), ends_partway: true },
+    period: Period { ..days(first, today), ends_partway: true },
     rows: List.filled_by(today - first + 1, at => Row { day: date(first + at) }),
   }
 }
@@ -29,9 +19,7 @@ fn settle_ten_years(in_date_order: Bool) {
   exports = List.filled_by(24 * 3650, hourly)
   last = Decision { export_name: exports[exports.size - 1].name, row_index: 4, action: :drop }
 
-  start = Clock.monotonic()
-  all = stitch.settle(exports, in_date_order: in_date_order)
-  elapsed = Clock.monotonic() - start
+  (all, elapsed) = timed(() => stitch.settle(exports, in_date_order: in_date_order))
   Console.print("hourly for ten years: {elapsed.ms()} ms")
   if elapsed > 5s { panic("settling took too long") }
 
@@ -70,8 +58,6 @@ fn Habit.download(self, nth: Int, count: Int) -> Export<Row> {
   Export { name: "download {nth}", period, rows }
 }
 
-fn days(first: Int, last: Int) -> Period { Period { first: date(first), last: date(last) } }
-
 fn slice_of(day: Int) -> Period {
   Period { ..days(day, day), starts_partway: true, ends_partway: true }
 }
@@ -82,19 +68,16 @@ fn time_to_settle(habit: Habit, order: Order, count: Size) -> Duration {
   var exports = List.filled_by(count, nth => habit.download(nth, count))
   if order is not :oldest_first { exports.reverse() }
 
-  start = Clock.monotonic()
-  settled = stitch.settle(exports, in_date_order: order is :by_date)
+  (settled, elapsed) = timed(() => stitch.settle(exports, in_date_order: order is :by_date))
   if settled.kept.is_empty() { panic("the settlement is wrong") }
-  Clock.monotonic() - start
+  elapsed
 }
 
 // Four times the exports would take sixteen times as long if any stage compared each with each.
 fn grows_evenly(habit: Habit, order: Order) -> Bool {
   (few, many) = (time_to_settle(habit, order, 25_000), time_to_settle(habit, order, 100_000))
   Console.print("{habit}, {order}: {few.ms()} ms, and {many.ms()} ms for four times as many")
-
-  // This leaves room for a busy machine.
-  many <= few * 6 + 2s
+  not is_too_slow(many, few, times: 6)
 }
 
 fn main() {

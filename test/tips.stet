@@ -1,20 +1,8 @@
 // Times settle on years of daily downloads whose amounts change when they post.
 
 import random
-import stitch { Export, Period, Window }
-import time { Date }
-
-data Row { day: Date, payee: Text, amount: Int, is_pending: Bool, is_payee_lasting: Bool }
-
-Row is stitch.Record {
-  fn date(self) -> Date { @day }
-  fn stable_fields(self) -> (Text, Int) { (@payee, @amount) }
-  fn is_provisional(self) -> Bool { @is_pending }
-
-  fn lasting_fields(self) -> Text? {
-    if @is_payee_lasting { @payee } else { none }
-  }
-}
+import stitch { Export, Window }
+import ./harness { Row, date, is_too_slow, timed }
 
 data Account {
   seed: u64 = 1,
@@ -31,7 +19,7 @@ fn Account.downloads(self) -> (Int, List<Export<Row>>) {
   var rng = random.new(@seed), purchases = 0
   var exports = List.filled_by(@days, last => Export {
     name: "day {last}",
-    period: Period(Date.from_day_number(last - 4), Date.from_day_number(last)),
+    period: harness.days(last - 4, last),
     rows: List<Row>(),
   })
 
@@ -39,8 +27,7 @@ fn Account.downloads(self) -> (Int, List<Export<Row>>) {
     for _ in 0..rng.below(@most_a_day + 1) {
       purchases += 1
       held = Row {
-        day: Date.from_day_number(made),
-        payee: "Diner",
+        day: date(made),
         amount: 1 + rng.below(@largest_amount),
         is_pending: true,
         is_payee_lasting: @is_payee_lasting,
@@ -48,7 +35,7 @@ fn Account.downloads(self) -> (Int, List<Export<Row>>) {
 
       (posted, tip) = (made + 1 + rng.below(4), 1 + rng.below(3))
       amount = held.amount + if rng.below(100) < @tipped_percent { tip } else { 0 }
-      final = Row { ..held, day: Date.from_day_number(posted), amount, is_pending: false }
+      final = Row { ..held, day: date(posted), amount, is_pending: false }
       for day in made..min(posted + 5, exports.size) {
         exports[day].rows.push(if day < posted { held } else { final })
       }
@@ -60,22 +47,17 @@ fn Account.downloads(self) -> (Int, List<Export<Row>>) {
 
 fn Account.time_to_settle(self) -> Duration {
   (purchases, exports) = @downloads()
-  start = Clock.monotonic()
-  settled = stitch.settle(exports, @window)
-  elapsed = Clock.monotonic() - start
+  (settled, elapsed) = timed(() => stitch.settle(exports, @window))
   Console.print("{self}: {elapsed.ms()} ms")
   if settled.kept.size != purchases { panic("a purchase was lost or counted twice") }
   elapsed
 }
 
-// Each limit has this much room for a busy machine.
-const slack = 2s
-
 // Returns the time with tips.
 fn compare_with_no_tips(account: Account) -> Duration {
   untipped = Account { ..account, tipped_percent: 0 }.time_to_settle()
   tipped = account.time_to_settle()
-  if tipped > untipped * 3 + slack { panic("tips made settling too slow") }
+  if is_too_slow(tipped, untipped, times: 3) { panic("tips made settling too slow") }
   tipped
 }
 
@@ -100,7 +82,9 @@ fn main() {
       account = Account { is_payee_lasting, window: Window { days_after } }
       whole = compare_with_no_tips(account)
       quarter = Account { ..account, days: account.days / 4 }.time_to_settle()
-      if whole > quarter * 8 + slack { panic("the time grew much faster than the history") }
+      if is_too_slow(whole, quarter, times: 8) {
+        panic("the time grew much faster than the history")
+      }
     }
   }
 

@@ -132,8 +132,8 @@ fn dinner(day: Int, cents: Int, card: Int?, is_pending: Bool = false) -> Payment
 }
 
 // Card 2 has holds of 900 in a and c, and charges of 900 and 350 in d. Either hold could take the
-// 900 and leave the 350 to the other, and the two ways are equally good. The rows of 100 are too
-// far apart to pair, whatever their card.
+// 900 and leave the 350 to the other, and both ways make as many pairs. The rows of 100 are too far
+// apart to pair, whatever their card.
 fn sources_in_tie(bystander_card: Int?) -> List<Text> {
   last_rows = [
     dinner(1, 900, 2),
