@@ -196,6 +196,16 @@ fn pool_of<Row: Record>(
   group: Group,
   window: Window,
 ) -> Pool {
+  claim if has_each_event_once(group) {
+    are_disjoint(result.provisionals) and are_disjoint(result.finals)
+  }
+
+  claim are_batches_of(exports, events, result.provisionals, group.provisionals)
+  claim are_batches_of(exports, events, result.finals, group.finals)
+  claim every link in result.links {
+    is_link(exports, result.provisionals, result.finals, link, window)
+  }
+
   provisionals = batches(exports, events, group.provisionals)
   finals = batches(exports, events, group.finals)
   links = possible_links(exports, provisionals, finals, window)
@@ -208,11 +218,7 @@ fn batches<Row: Record>(exports: [Export<Row>], events: [Event], chosen: [Int]) 
 
   claim if are_distinct { are_disjoint(result) }
   claim are_in_order(result)
-  claim every batch in result {
-    every at in batch.event_indexes {
-      chosen.has(at) and belongs(exports, events, at, batch.day, batch.export_indexes)
-    }
-  }
+  claim are_batches_of(exports, events, result, chosen)
 
   var groups = Map<(Int, List<Size>), List<Int>>()
   for done, at in chosen {

@@ -136,6 +136,19 @@ spec fn belongs<Row: Record>(
       or any first in events[at].places { first.export_index == export_indexes[0] })
 }
 
+spec fn are_batches_of<Row: Record>(
+  exports: [Export<Row>],
+  events: [Event],
+  batches: [Batch],
+  chosen: [Int],
+) -> Bool {
+  every batch in batches {
+    every at in batch.event_indexes {
+      chosen.has(at) and belongs(exports, events, at, batch.day, batch.export_indexes)
+    }
+  }
+}
+
 spec fn are_disjoint(batches: [Batch]) -> Bool {
   (every batch in batches { batch.event_indexes.all_distinct(index => index) })
     and every i, a in batches {
