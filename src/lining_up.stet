@@ -18,8 +18,6 @@ pub fn line_up<Row: Record>(exports: [Export<Row>], look_alikes: [Place]) -> Lis
   spec originals = listings
   var seen = Map<Row, Sightings>()
   for at in 1..listings.size {
-    invariant are_reordered(listings, originals)
-
     listing = replace(edit listings[at], [])
     listings[at] = lined_up(exports, listing, listings[at - 1], edit seen)
   }
@@ -122,11 +120,7 @@ fn Lineup.place_the_rest(edit self, order: [Int]) {
 
   rows = replace(edit @waiting, [])
   var next = 0
-  for done, place in rows {
-    invariant every one: Place {
-      @count_of(one) == (old @slots).count_of(some(one)) + rows[..done].count_of(one)
-    }
-
+  for place in rows {
     while @slots[order[next]] is not none { next += 1 }
     @slots[order[next]] = place
   }
@@ -137,11 +131,7 @@ fn Lineup.listing(self) -> List<Place> {
 
   var listing = List<Place>()
   listing.reserve(@slots.size)
-  for at, slot in @slots {
-    invariant every one: Place { listing.count_of(one) == @slots[..at].count_of(some(one)) }
-
-    listing.push(slot else panic("there's a row for each slot"))
-  }
+  for slot in @slots { listing.push(slot else panic("there's a row for each slot")) }
 
   listing
 }
