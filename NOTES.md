@@ -26,7 +26,6 @@ README.md explains the terms that are used here, such as *look-alikes* and a *la
 - Within a day, entries are in the order of the exports that they're shown from, and then in that export's own order.
 - Once a provisional row is replaced, its entry has the final row's date, and can only be missing from an export that fully covers that date.
 - A provisional row that's a possible repeat stays one after it's replaced, even if an export fully covers its final date.
-- A provisional row whose date or stable fields change while it's still provisional counts as two rows.
 - A day whose beginning is in one export and whose end is in another is a partly covered gap, since the two may not meet.
 - Rows outside an export's period don't add to what it covers.
 - `columns` pairs a row by its lasting columns only if at least one of them isn't blank. So an empty list of them is the same as none.

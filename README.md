@@ -1,170 +1,163 @@
 # stitch
-Joins overlapping exports of records that have no identifiers, such as a bank's downloads. It removes the overlap, and keeps the rows that really did happen twice. You get one history, the sources of each row, the days that aren't covered, and the places where the exports disagree. `settle` then says which rows count toward your total.
+This package joins overlapping exports of records that have no identifiers, such as a bank's downloads. Such files can't just be added together, since they share rows, and two identical rows on one day may both be real. It removes the overlap, keeps what really did happen twice, and replaces pending rows with their final forms. It then tells you which rows count toward your total, and what still needs a look.
 
 Add it to your program with `stet add PATH/TO/THIS/FOLDER local/stitch`. It uses no files, clock or network.
 
-## An example
+## From downloads to a total
+Describe your rows with `stitch.Record`. Then give `stitch.settle` each download with the days that it covers, oldest first. This is a whole program:
 ```stet
 import local/stitch { Export, Period }
 import time { Date }
 
-data Payment { day: Date, payee: Text, cents: Int, is_pending: Bool = false }
+data Payment { day: Date, payee: Text, dollars: Int, is_pending: Bool = false }
 
 Payment is stitch.Record {
   fn date(self) -> Date { @day }
-  fn stable_fields(self) -> (Text, Int) { (@payee, @cents) }
+  fn stable_fields(self) -> (Text, Int) { (@payee, @dollars) }
   fn is_provisional(self) -> Bool { @is_pending }
 }
 
 fn march(day: Int) -> Date { Date { year: 2026, month: 3, day } }
 
-test "both coffees are kept, and the bus fare is counted once" {
-  coffee = Payment { day: march(6), payee: "Cafe", cents: 350 }
-  held = Payment { day: march(9), payee: "Bus", cents: 200, is_pending: true }
-  fare = Payment { day: march(11), payee: "Bus", cents: 200 }
+fn describe(row: Payment) -> Text { "{row.day} {row.payee} ${row.dollars}" }
 
-  // The first export was downloaded before the 10th was over.
-  until_download = Period(march(1), march(10), ends_partway: true)
-  history = stitch.join([
-    Export { name: "first", period: until_download, rows: [coffee, coffee, held] },
-    Export { name: "second", period: Period(march(5), march(20)), rows: [coffee, coffee, fare] },
+fn main() {
+  coffee = Payment { day: march(6), payee: "Cafe", dollars: 4 }
+  gym = Payment { day: march(7), payee: "Gym", dollars: 30 }
+  hotel = Payment { day: march(8), payee: "Hotel", dollars: 100, is_pending: true }
+  pending_fare = Payment { day: march(9), payee: "Bus", dollars: 2, is_pending: true }
+  fare = Payment { day: march(11), payee: "Bus", dollars: 2 }
+
+  // Each of these was downloaded before its last day was over.
+  settled = stitch.settle([
+    Export {
+      name: "first",
+      period: Period(march(1), march(10), ends_partway: true),
+      rows: [coffee, coffee, gym, hotel, pending_fare],
+    },
+    Export {
+      name: "second",
+      period: Period(march(5), march(20), ends_partway: true),
+      rows: [coffee, coffee, fare],
+    },
   ])
 
-  expect history.entries.map(entry => entry.row) == [coffee, coffee, fare]
-  expect history.entries[2].sources.map(source => source.export_name) == ["first", "second"]
+  rows = settled.kept_rows()
+  for row in rows { Console.print(describe(row)) }
+  Console.print("Total: ${rows.sum(row => row.dollars)}")
 
-  // Show these four to your user whenever they aren't empty.
-  expect history.gaps == [] and history.disagreements == []
-  expect history.possible_repeats == [] and history.unconfirmed_pairs == []
+  // Show your user all of these, since each can mean that the total is wrong.
+  history = settled.history
+  for gap in history.gaps { Console.print("Not fully covered: {gap.first} to {gap.last}") }
+  for report in settled.open {
+    row = history.entries[report.entry_index].row
+    Console.print("Disputed by {report.export_name} ({report.kind.name}): {describe(row)}")
+  }
+
+  for index in history.possible_repeats + history.unconfirmed_pairs {
+    Console.print("May hide another payment: {describe(history.entries[index].row)}")
+  }
 }
 ```
-demo/main.stet is a whole program, which reads CSV and prints every part of the result.
+It prints this:
+```text
+2026-03-06 Cafe $4
+2026-03-06 Cafe $4
+2026-03-07 Gym $30
+2026-03-11 Bus $2
+Total: $40
+Not fully covered: 2026-03-20 to 2026-03-20
+Disputed by second (missing): 2026-03-07 Gym $30
+```
+Both coffees count, and the fare counts once. The hotel's hold is withdrawn, since it was pending and the second download lacks it. The gym's row is gone too, but it had posted, so it counts until you decide otherwise. To drop it, add `decisions: [stitch.Decision { export_name: "first", row_index: 2, action: :drop }]` to the call, and the total is $10. Save your decisions, and pass them again as you add downloads. Show your user any that turn up in `settled.lapsed`, since those no longer have an effect.
 
-## What you pass in
-`stitch.join(exports, window, in_date_order)` takes the exports in the order given, so give the oldest download first, or set `in_date_order` (below). It fails with `NameClash` if two different ones have the same name.
+A total can also be wrong with no warning, so read [Limits](#limits) before you rely on one. demo/main.stet is a longer program, which reads CSV.
 
-A `Period` includes its first and last days. Say `ends_partway` if the export was downloaded on its last day, and `starts_partway` if it was cut down to its latest rows.
+## What's proved, and what's only tested
+The proofs show that no row is lost, that only rows which match are merged or paired, and that nothing is dropped without a cause. **They don't show that your total is right.** They hold for any exports, window, decisions and options, and the [Reference](#reference) explains their terms.
 
-Your type of row is a `stitch.Record`. It can't hold floats, so use a Decimal for an amount.
+These are proved of the history that `join` and `settle` return. An export that repeats an earlier one isn't counted.
+- Adding an export again, anywhere after its first copy, changes neither the history nor the settlement.
+- Each row of each export is a source of exactly one entry, and each source is a real row. No entry has two rows of one export.
+- The overlap is counted once. A final row appears as often as in the export that has the most of its look-alikes. So does a provisional row, if you include the entries that replaced it.
+- An entry shows one of its sources. The others look like that one, or like a provisional row that it replaced. So two provisional rows, or two final rows, whose lasting fields differ are never one entry.
+- Only a final row replaces a provisional one, and it replaces at most one. It's within the window, and has the same stable or lasting fields. No export later than the first one that lists the final row lists the provisional one.
+- An entry is reported as missing from exactly the exports that fully cover its date and don't list it. If such an export has fewer copies of a row than another, each one that it lacks is reported, unless a pair could account for it.
+- `gaps` holds exactly the days that the reference says, each rightly marked as partly covered or not, and `unconfirmed_pairs` holds exactly the entries that it says.
+
+These are proved of settling, of failures and of the order of exports.
+- `settle` returns the history that `join` does, and each entry is either kept or dropped, never both.
+- An entry is dropped only if a decision says to drop one of its sources, or an export later than all that list it fully covers its date and lacks it. A final row is dropped only if a decision names a final source of it, or `withdraw_final` is set.
+- `kept`, `dropped`, `open` and `lapsed` hold exactly what the reference says. If several exports would withdraw an entry, it's only tested that the one named is the first taken.
+- A call fails with `NameClash` or `UnknownRow` exactly when the reference says, and with the same error whether or not `in_date_order` is set.
+- Exports are taken in the order that the reference gives, and a decision names the same row in either order. With `in_date_order`, shuffling them changes nothing, unless one export is there under two names.
+
+These are only tested, on examples and on generated exports.
+- **Finding the right pairs is only tested,** against a search of every possible pairing. The proofs show that each pair is allowed, and not that any is made.
+- **Which look-alike is merged with which is only tested.** What's withdrawn, and where a decision falls, go by that choice.
+- The kept rows are compared with those of a simulated bank, which has tips, several cards and canceled holds. If it cancels nothing, the history is never short by more purchases than it has `unconfirmed_pairs`. All of `settle` is also compared with a slow model.
+- A field that's neither stable nor lasting, such as a memo, doesn't change the number of entries, unless it decides whether an export is a repeat. Nor does adding a statement of final rows that an earlier export has.
+- Tests also cover `possible_repeats`, `:outside_period`, `kept_rows`, `is_from`, which version of a row is shown, the order of the history's other lists, that nothing is reported twice, reading CSV, and speed.
+
+The proofs trust your periods and what your `Record` says, and are about calls that don't panic. They're checked for the sample types of row in proved.stet and for the rows that `columns` reads, and not for your own. Those about adding an export again, shuffling and giving the same error are checked for just one sample type. For any type of row, each call checks that merging and pairing have put each row in exactly one group, with no two from one export, and panics if they haven't. Your own program has nothing to prove about its rows.
+
+## Reference
+`stitch.settle(exports, window, decisions, withdraw_final, in_date_order)` returns a `Settlement`, and `stitch.join(exports, window, in_date_order)` returns just its `History`. Only `exports` is required. Both fail with `NameClash` if two different exports have the same name.
+
+### What you pass in
+An `Export` has a `name`, a `period` and its `rows`, in any order. A `Period` includes its first and last days. Set `ends_partway` if the export was downloaded on its last day, and `starts_partway` if it was cut down to its latest rows.
+
+Your type of row is a `stitch.Record`. It can't hold floats, so use an Int or a Decimal for an amount.
 
 | Member | What it returns |
 |-|-|
 | `date` | The date by which exports select their rows. |
 | `stable_fields` | The fields that are the same in every export of a row. Leave out a running balance or a category. |
-| `is_provisional` (optional) | Whether a final row may later replace this one. |
-| `lasting_fields` (optional) | The fields that last, if stable ones may change when a row becomes final, as a tip changes an amount. Rows that differ in them are never copies of one row, and having none is a value of its own. |
+| `is_provisional` (optional) | Whether a final row may later replace this one, as with a pending payment or *hold*. |
+| `lasting_fields` (optional) | The fields that last, if stable ones may change when a row becomes final, as a tip changes an amount. Having none is a value of its own. |
 
-The window is optional. By default a final row may be dated up to 7 days after its provisional form, and not before it. `Window { days_before: 1, days_after: 30 }` allows more.
+By default, a final row may be dated up to 7 days after its provisional form, and not before it. `Window { days_before: 1, days_after: 30 }` allows more.
 
-## What you get back
+### The order of exports
+Exports are *taken* in the order given. One is *later* than another if it's taken after it and its last day isn't earlier, whether or not either ends partway.
+
+If you read your downloads from a folder, set `in_date_order`. They're then taken by last day, then with one that ends partway first, and then by the Unicode code points of their names, so "10" is before "2" and "B" is before "a". Rows and decisions keep their indexes.
+
+### How rows are joined
+1. An export with the same period and rows as one given before it is a *repeat*, whatever its name, and is left out.
+2. Rows *look alike* if they have the same date, stable fields and lasting fields, and are both final or both provisional. Look-alikes are counted in each export, and the largest count is how many there were.
+3. To choose which are merged, exports are lined up from the one with the fewest. Rows that are equal in every field are merged first. Then the first row left in one file goes with the first row left in the file lined up just before it, and so on, and any over are new entries.
+4. Provisional rows are paired with final rows in the window that have the same stable fields. There are as many of these *exact* pairs as there can be. The rest are then paired *loosely*, by their lasting fields. Close dates are preferred, unless that would lose a pair.
+5. Rows that one export lists side by side are never paired. Nor is a provisional row that's in an export later than the first one taken that has the final row.
+
+### The history
 | Field of `History` | What it holds |
 |-|-|
-| `entries` | The rows, in order of date. Each has its `sources`: an `export_name`, a `row_index` from 0, and whether that row `is_provisional`. |
+| `entries` | The things that happened, in order of date. Each has a `row` and its `sources`, in the order taken. A source gives an `export_name`, a `row_index` from 0, and whether that row `is_provisional`. |
 | `gaps` | The runs of days that no export fully covers, from the earliest period's start to the latest one's end. Each says whether it `is_partly_covered`. |
-| `disagreements` | An `entry_index`, an `export_name` and a `kind`. It's `:missing` if the export fully covers the entry's date and lists it in no form, and `:outside_period` if the export lists it on a date outside its own period. The entry stays in the history. Among look-alikes, counts alone decide which is missing, so the report may name a twin of the missing row. |
+| `disagreements` | An `entry_index`, an `export_name` and a `kind`. It's `:missing` if the export fully covers the entry's date and doesn't list it, and `:outside_period` if the export lists it on a date outside its own period. The entry stays in the history. They're in order of kind, then of entry, and then of export. |
 | `possible_repeats` | The indexes of entries that may each be several rows, because they were merged from different parts of a day that no export fully covers. A download of the whole day settles it. |
-| `unconfirmed_pairs` | The indexes, in ascending order, of entries that may each hide a row. Each replaced a provisional row, and no export that lists its final row fully covers the provisional row's date. |
+| `unconfirmed_pairs` | The indexes, ascending, of entries that may each hide a row. Each replaced a provisional row, and no export that lists its final row fully covers the provisional row's date. |
 
-## How it decides
-1. An export with the same period and rows as one given before it is left out.
-2. Rows *look alike* if they have the same date, stable fields and lasting fields, and are both final or both provisional. Look-alikes are counted in each export, and the largest count is how many there were.
-3. Provisional rows are paired with final rows in the window that have the same stable fields. It makes as many pairs as it can, and prefers close dates. The rest are then paired by their lasting fields, and an exact match gives up the closest date if that makes room for another pair. An exact match is never broken up for two loose ones. Rows that one export lists side by side are never paired.
-4. A final row doesn't replace a provisional row that's listed by an export *later* than the first one taken that lists the final row. An export is later than another if it's taken after it and its last day isn't earlier, whether or not either ends partway.
+An export *lists* an entry if it's among the entry's sources, in either form. `entry.is_from(export_name)` says whether it does, and so is false for the name of an export that was left out as a repeat.
 
-**Which look-alike is merged with which is a guess.** Exports are lined up from the one with the fewest. Rows that are equal in every field are merged first. Then the first row left in one file goes with the first row left in the file lined up just before it, and so on, and any over are new entries. So if a bank both rewrites look-alikes and reorders them, they're merged crosswise, and a decision may fall on the wrong one.
+### The settlement
+An entry is *withdrawn* if it's missing from an export that's later than every export that lists it. Only provisional entries are withdrawn, unless you set `withdraw_final`. An entry in `unconfirmed_pairs` is never withdrawn.
 
-**Lasting fields have two limits:**
-- **A row whose lasting fields change between exports counts as two rows.**
-- **An exact match can cross cards,** since it needs only the same stable fields. So if you have several cards, name the card as stable as well as lasting.
-
-**Which export is later goes by your order and your periods,** since `join` can't tell when a file was really downloaded. If two exports end on the same day and the newer one is taken first, a purchase that became final between them is counted twice. And a newer download that ends sooner isn't later, so an older final row can still replace its provisional one.
-
-Without identifiers, a pair is an inference. If a row's real final form is in no export, a later look-alike may be taken for it, and the history is then one row short. That can happen without any gap, so check `unconfirmed_pairs`.
-
-- **To settle one, add a single download that fully covers the provisional row's date and reaches the final row's.** It either confirms the pair or brings back the hidden row. A download of the provisional date alone can't confirm it. The entry's sources lead to the provisional row.
-- A row that becomes final on the day of a download that ends partway is listed too, if it was provisional on that same date. The next download that has the whole day settles it.
-- To have fewer of them, start each download on or before the date of the last one's oldest provisional row.
-- If your bank never changes a row's date, use a window of 0 days, `Window { days_after: 0 }`. No other day's row can then be taken for it.
-- A pair that isn't listed is still an inference. A canceled hold and a later purchase that matches it look just like one purchase.
-
-## Settling disagreements
-A disputed row stays in the history, so a canceled hold would be in its total. `stitch.settle(exports, window, decisions, withdraw_final, in_date_order)` joins the exports, and says which entries count. Only `exports` is required. With `Payment` and `march` as above:
-```stet
-import local/stitch { Decision, Export, Period }
-
-test "the total leaves out a canceled hold and a charge that was corrected" {
-  hold = Payment { day: march(8), payee: "Hotel", cents: 10_000, is_pending: true }
-  wrong = Payment { day: march(5), payee: "Shop", cents: 4000 }
-  right = Payment { day: march(5), payee: "Shop", cents: 3900 }
-  exports = [
-    Export { name: "first", period: Period(march(1), march(10)), rows: [wrong, hold] },
-    Export { name: "second", period: Period(march(1), march(20)), rows: [right] },
-  ]
-
-  // The hold is withdrawn, but a posted row that vanishes is left to you.
-  expect stitch.settle(exports).open.size == 1
-
-  // Save your decisions, and pass them again as you add downloads.
-  decisions = [Decision { export_name: "first", row_index: 0, action: :drop }]
-  settled = stitch.settle(exports, decisions: decisions)
-  expect settled.dropped.map(dropped => dropped.reason) == [:decision(0), :withdrawn("second")]
-  expect settled.kept_rows().sum(payment => payment.cents) == 3900
-
-  // Show these two to your user whenever they aren't empty.
-  expect settled.open == [] and settled.lapsed == []
-}
-```
-An export *lists* an entry if it's among its sources. An entry is **withdrawn** if it's reported missing from an export that's later than every export that lists it. Only provisional entries are withdrawn, unless you set `withdraw_final`. An entry in `unconfirmed_pairs` is never withdrawn, since it may stand for a second row.
-
-A **decision** names an export and a row of it, from 0, and says `:keep` or `:drop`.
-- It applies to the entry that has that row as a source, disputed or not, and overrules withdrawal.
-- It may name an export that's left out as a repeat, which stands for its first copy.
-- It *lapses* if its row is provisional and has been replaced, and then has no effect. So dropping a hold doesn't hide the charge if it posts after all.
-- Of several on one entry that haven't lapsed, the last wins.
+A `Decision` names an export and a row of it, from 0, and says `:keep` or `:drop`.
+- It applies to the entry that has that row as a source, disputed or not, and overrules withdrawal. If it names a repeat, that stands for its first copy.
+- It *lapses* if its row is provisional and has been replaced, so dropping a hold doesn't hide the charge if it posts after all. Of several on one entry that haven't lapsed, the last wins.
 - The first that names no export given, or no row of it, fails the call with `UnknownRow { export_name, row_index }`. A `NameClash` comes before that.
 
 | Field of `Settlement` | What it holds |
 |-|-|
-| `history` | Exactly what `join` gives with the same `in_date_order`. Its gaps, possible repeats and unconfirmed pairs still need a look. |
+| `history` | What `join` gives, which includes the dropped entries. |
 | `kept` | The indexes of the entries that aren't dropped, ascending. `kept_rows()` returns their rows. |
 | `dropped` | An `entry_index`, ascending, and a `reason`. That's `:decision(index)` for the winning decision, or `:withdrawn(export_name)` for the first export taken that withdraws it. |
-| `open` | The disagreements that still need you, in the history's order. It leaves out those whose entry is dropped or has a winning decision, and *late arrivals*: `:missing` ones where some export that lists the entry is later than the one that lacks it. |
+| `open` | The disagreements that still need you, in the history's order. It leaves out those whose entry is dropped or has a winning decision, and `:missing` ones where an export that lists the entry is later than the one that lacks it. |
 | `lapsed` | The indexes of the lapsed decisions, ascending. |
 
-**The limits:**
-- **Withdrawal trusts your order and your periods.** A file that's cut short, or leaves out pending rows, can withdraw real ones.
-- **A decision names a place in a file, so that file mustn't change.** Keep passing it under the same name, with its rows in the same order.
-- **Among look-alikes, a decision may fall on a twin.** If you drop one of two identical holds and a later export lists just one, the other may be the one that's withdrawn, and then neither is kept.
-- A hold that you keep stays until it's replaced. If its charge isn't paired with it, as when it posts outside the window, both are kept.
-
-## Downloads in no particular order
-If you read your downloads from a folder, set `in_date_order` on `join` or `settle`. It's false by default. With `Payment` and `march` as above:
-```stet
-import local/stitch { Export, Period }
-
-test "a canceled hold is withdrawn, though the newer download is listed first" {
-  hold = Payment { day: march(8), payee: "Hotel", cents: 10_000, is_pending: true }
-  exports = [
-    Export { name: "newer", period: Period(march(1), march(20)), rows: List<Payment>() },
-    Export { name: "older", period: Period(march(1), march(10)), rows: [hold] },
-  ]
-
-  expect stitch.settle(exports, in_date_order: true).kept_rows() == []
-  expect stitch.settle(exports).kept_rows() == [hold]
-}
-```
-The exports are then taken in this order, in which the start of a period plays no part:
-1. By last day, earliest first.
-2. If that's the same, one that ends partway comes before one that doesn't.
-3. Then by name, comparing Unicode code points from the left. So "10" is before "2", "B" is before "a", and "card" is before "card 2".
-
-That decides which export is later, which version of a row is shown, the order of a day's entries, of sources and of disagreements, and which export is named for a withdrawal. Rows keep their places in their exports, and your decisions keep their order and indexes. A call fails just as it would without the option.
-
-**The limits:**
-- **Periods and names only suggest when a file was downloaded.** A fresh download of an old period is taken for an old one, and between two that end alike, the name decides.
-- **If one export is there under two names, the one given first counts,** so that a copy given after it changes nothing. Its name is the one that's shown and sorted by, which can change the total if another export ends alike and has a name between the two. To get the same answer on every machine from such a folder, sort its list of files first, or delete the copy.
-
-## Naming columns at run time
+### Naming columns at run time
 If your users choose the fields, `columns` reads a CSV file into rows that you can join.
 ```stet
 import local/stitch/columns { Layout, Marker }
@@ -182,80 +175,57 @@ test "rows are read by the names of their columns" {
   expect rows[0].is_provisional and rows[0].get("Amount") == "20.00"
 }
 ```
-Cells are compared as text, so 3.5 and 3.50 differ. For dates in another format, set the layout's `read_date` to a function of your own.
+For dates in another format, set the layout's `read_date` to a function of your own.
 
-`same_sign` is optional, and keeps a refund from replacing a pending charge. Rows are then paired by their lasting columns only if their cells in that column are of the same kind: blank, negative (holding `-`, `−` or `(` anywhere), or anything else. **Marks such as CR aren't read.** Exact matches ignore the option, and it never pairs rows whose lasting columns are all blank. For other rows, the kind counts as one of their lasting fields.
+`same_sign` is optional, and keeps a refund from replacing a pending charge. It says whether a row's cell in that column is blank, negative (holding `-`, `−` or `(` anywhere) or anything else, and that counts as one of the row's lasting fields, unless its lasting columns are all blank.
 
-## What's proved
-These are proved of what `join` returns, for any exports and any window, with `in_date_order` or without it. An export with the same period and rows as one given before it isn't counted, whatever its name. The counts below treat look-alikes as copies of one row.
+## Limits
+Without identifiers, every match is an inference. Apart from those about time and memory, each case below can make a total wrong, and most give no warning. You avoid many of them with one habit: **start each download on or before the date of the last one's oldest pending row, end it on the day that you download it, and give the files in that order.**
 
-- Adding an export again, anywhere after its first copy, gives the same result.
-- `join` fails exactly when two different exports share a name.
-- Each row of each export is a source of exactly one entry, and each source is a real row. No entry has two rows of one export.
-- The overlap is counted once. A final row appears as often as in the export that has it most often. So does a provisional row, if you include the entries that replaced it.
-- Two provisional rows, or two final rows, whose lasting fields differ are never sources of one entry.
-- An entry shows one of its sources. The others look like that one, or like a provisional row that it replaced.
-- Only a final row replaces a provisional one, and it replaces at most one. It's within the window, and has the same stable or lasting fields.
-- A final row never replaces a provisional row that's listed by an export later than the first one taken that lists the final row.
-- An entry is reported as missing from exactly the exports that fully cover its date and aren't among its sources.
-- If an export fully covers a row's date and has fewer copies of it than another export, each copy that it lacks is reported. The only excuse is a pair: the export has that copy in its provisional form, or the copy was provisional and has been replaced.
-- `unconfirmed_pairs` has exactly the entries that replaced a provisional row whose date isn't fully covered by any export that lists their final row. They're in ascending order, each once.
-- The gaps hold exactly the days that no export fully covers, between the earliest start and the latest end, and each is rightly marked as partly covered or not.
-
-These are proved of `settle`, for any decisions too, with or without each of `withdraw_final` and `in_date_order`.
-
-- Adding an export again, anywhere after its first copy, gives the same result.
-- It fails with `NameClash` exactly when `join` does, and otherwise exactly when a decision names no row. `UnknownRow` gives the first such decision's name and index.
-- Its history is the one that `join` gives. Each entry is either kept or dropped, never both.
-- An entry is dropped only if a decision says to drop one of its sources, or an export later than all that list it fully covers its date and lacks it.
-- A final row is dropped only if a decision says to drop a final source of it, or `withdraw_final` is set.
-- `kept`, `dropped`, `open` and `lapsed` hold exactly what "Settling disagreements" says, in that order, with one exception. If several exports would withdraw an entry, it's proved that one of them is named, and only tested that it's the first one taken.
-
-These are proved of `in_date_order`.
-
-- With it, the exports that count are each taken once, by last day, then with one that ends partway first, and then by name. So none is taken before one that ends on an earlier day. Without it, they're taken in the order given.
-- A decision names the same row with it as without it. That row may be paired differently, so the decision's effect can differ.
-- A call fails with it exactly when it would without it, and with the same error.
-- With it, shuffling the exports doesn't change the history or the settlement, unless one export is there under two names.
-
-**Where the proofs stop.** They don't show that your total is right.
-
-- **Finding the right pairs is only tested.** The proofs show that each pair is allowed, and not that any is made. A missed pair can count a purchase twice, and a wrong one can hide a row. Neither is sure to be reported.
-- **Which look-alike is merged with which is only tested.** The rules about which exports list an entry, and so about what's withdrawn, go by that choice.
-- They trust your periods, the order in which exports are taken, and what your `Record` says about each row.
-- They're for calls that don't panic.
-- They're checked for a sample type of row (proved.stet), and not for your own. They're also checked for the rows that `columns` reads, except those about adding an export again, shuffling and giving the same error.
-
-**Also checked on every call,** whatever the type of row: once rows are merged and paired, each is in exactly one group, and no group has two rows of one export. A bug there would panic. Making the entries from those groups is proved, and isn't checked again.
-
-**Only tested:**
-
-| What | How |
+### Holds and their charges
+| What can happen | What you can do |
 |-|-|
-| There are as many exact pairs as there can be, and then as many loose ones. They have the closest dates, unless that could lose a pair. | Against a search of every possible pairing, with generated exports and windows. Also against a simulated bank whose true history is known. The search for the closest pairs is compared with the standard library's, on generated networks. |
-| Fields that are neither stable nor lasting don't change the number of entries, unless they make one export a repeat of another. | On generated exports and windows. A simulated bank with four cards, whose memos come and go, has to give each purchase once, on its own card. |
-| Adding a statement of final rows that an earlier export has doesn't change the number of entries. | On generated exports and windows. |
-| A purchase that a pair hides isn't lost without a warning. | With a simulated bank that cancels nothing, and downloads that may not overlap, the history is never short by more purchases than it has `unconfirmed_pairs`. |
-| `possible_repeats` | Against its rule on generated exports, and against what really happened when days are cut at either end or both. |
-| Equal look-alikes are merged first, and the rest in the order of their files. | On generated exports, each against the one lined up before it. |
-| Which version is shown, the order of the other results, that nothing is reported twice, and `:outside_period` | On examples and generated exports. |
-| The kept rows are the ones that really happened, and `kept_rows()` returns them. | With a simulated bank that cancels holds, and downloads that overlap, the kept rows of each finished day are the bank's own. All of `settle` is also compared with a slow model, on generated exports and decisions. |
-| With `in_date_order`, the version shown and the order of entries, sources and disagreements go by that order. | Shuffled exports have to give what the slow model gives for the same exports in order. A shuffled folder of the simulated bank's downloads, at most one a day, has to give the bank's own rows. |
-| Reading CSV with `columns` | Generated files, with their columns shuffled and padded, have to give the same entries as the rows that they were written from. |
-| `same_sign` | On every two of a list of cells of each kind, with the option and without it. |
-| Speed | test/large.stet joins a million rows, which takes about a second or less. It also settles half a million rows with ten thousand decisions. That takes about as long as joining them, or up to twice as long (0.4 s) if every row is withdrawn. Ten years of daily downloads, shuffled and taken in date order, take about as long as they do in order (0.8 s). test/tips.stet and test/polling.stet check how the time grows with tips and with many exports (below). |
-| A program can import this without proving anything about its rows | test/importer.sh proves one whose `Record` may panic. |
+| If a hold's real charge is in no export, another charge that matches may be taken for it, and the history is one row short. Even a canceled hold and a later purchase that matches it look like one purchase. | For each of `unconfirmed_pairs`, add a single download that fully covers the hold's date and reaches the charge's. If your bank never changes a row's date, use `Window { days_after: 0 }`. |
+| A hold stays for good if no later export covers its date. If its charge posts outside the window, both are kept. | Add a download that covers the hold's date, or widen the window. |
+| A hold whose date or stable fields change while it's pending counts as two rows. | Add a download that covers its first date, which withdraws the old one. |
+| A hold that's known to be gone can still take the charge of another, which is then kept beside that charge. | Add a download that covers both holds' dates, which withdraws the one left over. |
+| A hold that comes and goes is kept if the last download is a repeat of one from before it came. | Download the hold's date again on a later day, so that the period differs. |
+| An exact match is never broken up for two loose ones. If a dinner of 30 is tipped up to 40 while another of 40 is pending, those two may be paired, and the 30 left over. | Add a download that covers the date of the 30, which withdraws it. |
+| An exact match can cross cards, even if the card is a lasting field, and leave a hold beside its own charge. | Name the card as stable as well as lasting. |
+| A row whose lasting fields change between exports counts as two rows. | Name only fields that your bank never rewrites. |
 
-## Speed
-**Many small downloads.** Ten years of hourly ones (87,600 exports, mostly repeats) settle in about 0.1 s, with `in_date_order` or without it. 100,000 that all differ take under half a second. Twice as many take about twice as long.
+### Which export is later
+The package can't tell when a file was really downloaded, so it trusts your order and your periods.
 
-**Tips.** These times are for daily downloads of the last 5 days, with one payee, 19 amounts and about 50 purchases a day, of which one in five is tipped. Ten years is 1.4 million rows. They include reading the CSV, and each is the middle one of three accounts.
+| What can happen | What you can do |
+|-|-|
+| If two exports end on the same day and the newer is taken first, a purchase that posted between them is counted twice. | Give the older one first. |
+| A newer download that ends sooner isn't later, so its new hold can be merged with an older export's charge. | End each download on the day that you download it. |
+| A file that's cut short, or leaves out pending rows, withdraws real holds, and with `withdraw_final`, posted rows too. | Give it only the period that it really covers, or leave it out. Look at `dropped`, and `:keep` what's real. |
+| With `in_date_order`, the name decides between exports that end alike. A browser's "card (1).csv" is taken before the older "card.csv", so a real hold can be withdrawn or counted twice. | Name each export by the time of its download. |
+| With `in_date_order`, a fresh download of an old period is taken for an old one. So a monthly statement's charge can be counted beside its hold in a download that ends later. | Give the files in the order of download, without the option. |
+| With both `in_date_order` and `withdraw_final`, a row that posted late is withdrawn by an old download that ends later. | Use just one of the options, and the row is kept and `open`. |
+| With `in_date_order`, if one export is there under two names, the one given first counts, and its name decides its place. So a folder's order can change the total. | Sort the list of files first, or delete the copy. |
 
-| Lasting fields | `days_after` | 10 years, no tips | 5 years | 10 years | 20 years |
-|-|-|-|-|-|-|
-| The payee | 7 | 4.9 s | 2.4 s | 6.5 s | 10.6 s |
-| The payee | 30 | 5.0 s | 3.7 s | 7.8 s | 16.6 s |
-| None | 7 | 3.1 s | 1.6 s | 3.1 s | 5.7 s |
-| None | 30 | 2.6 s | 1.9 s | 4.5 s | 9.5 s |
+### Decisions and look-alikes
+| What can happen | What you can do |
+|-|-|
+| A decision names a place in a file, so it falls on another row if that file changes. | Keep passing the file under the same name, with its rows in the same order. |
+| Counts alone decide which look-alike is missing, so a report may name its twin. If a bank both rewrites and reorders look-alikes, they're merged crosswise, and a decision may fall on the wrong one. | Name any field that tells them apart, and never changes, as stable. |
+| If you drop one of two identical holds and a later export lists just one, the other may be withdrawn, and neither is kept. | Remove your decision once the withdrawal shows in `dropped`. |
+| A hold that you keep is counted beside its charge if the two aren't paired, as when it posts outside the window. | Remove your decision once the charge posts, or widen the window. |
 
-With a window of 30 days, the time can grow faster than the history, since making room for one more pair may mean moving others over years. With lasting fields, going from 10 years to 20 took from two to four times as long, by the account and the type of row, and at worst 22 s.
+### Reading CSV
+| What can happen | What you can do |
+|-|-|
+| The marker has to match in case too, so a status of "PENDING" is read as final if the marker is "Pending". The hold is then counted beside its charge, and nothing says that the marker matched no row. | Spell the marker as the file does, and check that a row you know to be pending `is_provisional`. |
+| `same_sign` doesn't read marks such as CR, so a refund of "30.00 CR" can replace a hold. | Rewrite those cells with a minus sign first, or use a `Record` of your own. |
+| Cells are compared as text, so 3.5 and 3.50 are different rows. | Write amounts the same way in every file, or use a `Record` of your own. |
+
+### Time and memory
+A million rows take about a second to settle, and 100,000 small exports take under half a second. The times here leave out reading the files.
+
+| What can happen | What you can do |
+|-|-|
+| Amounts that change when they post are slower to pair. Ten years of daily downloads with tips (1.4 million rows) take about 3 s with the default window, and 5 s with one of 30 days. With that window, twice the years can take four times as long. | Use the narrowest window that your bank needs, or settle a few years at a time. |
+| A very wide window costs much more memory. Ten years of one fare that's paid five times a day take about 50 MB with a window of 7 days, 330 MB with 365, and 1.6 GB with 65,535. | Keep the window to the longest time that a row stays pending. |
