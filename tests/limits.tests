@@ -3,7 +3,8 @@
 
 import stitch { Disagreement, Export, History, Window }
 import ./samples {
-  Outcome, Payment, days, download, hold, missing, outcome_of, paid, rows_of, sources_of, withdrawn,
+  Outcome, Payment, days, download, hold, missing, outcome_of, paid, pending, rows_of, sources_of,
+  withdrawn,
 }
 
 fn charge(day: Int) -> Payment { paid(day, "hotel", 10_000) }
@@ -96,4 +97,45 @@ test "with both options, an old download that ends later withdraws a row that po
   } else {
     expect outcome == Outcome { kept: [0], open: [missing(0, "old")] }
   }
+}
+
+test "a hold that's gone takes another's charge, until a download covers both holds" {
+  earlier = Payment { ..hold(), day: 7 }
+  exports = [
+    download("a", days(1, 7), [earlier]),
+    download("b", days(8, 9), [hold()]),
+    download("c", days(8, 10), []),
+    download("d", days(8, 15), [charge(12)]),
+  ]
+  expect stitch.settle(exports).kept_rows() == [earlier, charge(12)]
+  expect stitch.settle(exports[..] + [download("e", days(7, 16), [charge(12)])]).kept_rows()
+    == [charge(12)]
+}
+
+test "a hold that an exact match leaves over is kept, until a download covers its date" {
+  (thirty, forty) = (pending(7, "diner", 3000), pending(8, "diner", 4000))
+  tipped = [paid(9, "diner", 4000), paid(15, "diner", 5000)]
+  exports = [download("a", days(1, 8), [thirty, forty]), download("b", days(8, 20), tipped)]
+  expect stitch.settle(exports).kept_rows() == [thirty] + exports[1].rows
+  expect stitch.settle(exports[..] + [download("c", days(7, 21), tipped)]).kept_rows() == tipped
+}
+
+fn rows_kept_from_one_day(older_name: Str, newer_name: Str) -> List<Payment> {
+  period = days(1, 10, ends_partway: true)
+  exports = [download(older_name, period, []), download(newer_name, period, [hold()])]
+  stitch.settle(exports, in_date_order: true).kept_rows()
+}
+
+test "in date order, a browser's second download is taken first, unless the names give the time" {
+  expect rows_kept_from_one_day("card.csv", "card (1).csv") == []
+  expect rows_kept_from_one_day("09.30.csv", "17.45.csv") == [hold()]
+}
+
+test "in date order, a statement's charge is counted beside its hold in a download that ends later" {
+  exports = [
+    download("recent", days(5, 12), [hold()]),
+    download("statement", days(1, 10), [charge(8)]),
+  ]
+  expect stitch.settle(exports, in_date_order: true).kept_rows() == [charge(8), hold()]
+  expect stitch.settle(exports).kept_rows() == [charge(8)]
 }
