@@ -63,7 +63,8 @@ fn lined_up<Row: Record>(
     seen.get_or_insert(row_at(exports, previous[position]), Sightings {}).add_first(sighting)
   }
 
-  // Rows that are equal in every field are merged first, and the nearest export has first call.
+  // Rows that are equal in every field are merged first. All of them look in the previous export
+  // before any looks in the earlier ones.
   var lineup = Lineup { slots: List.filled(listing.size, none), waiting: listing }
   lineup.place_equals(exports, edit seen, only_from: previous_export)
   lineup.place_equals(exports, edit seen, only_from: none)
@@ -90,7 +91,8 @@ type Lineup {
   waiting: List<Place>,
 }
 
-// Gives each waiting row a position that its equal had, if one is free.
+// Gives each waiting row a position that its equal had, if one is free. `only_from` limits that to
+// the equals in one export, which has to be the last that was seen.
 fn Lineup.place_equals<Row: Record>(
   edit self,
   exports: [Export<Row>],

@@ -31,7 +31,7 @@ data Pair { provisional: Int, final: Int }
 
 // These two return the fields that rows have to share, to match exactly and to match loosely.
 
-fn exact_fields<Row: Record>(row: Row) -> Row.Stable? { row.stable_fields() }
+fn exact_fields<Row: Record>(row: Row) -> Row.Stable? { some(row.stable_fields()) }
 
 fn loose_fields<Row: Record>(row: Row) -> Row.Lasting? { row.lasting_fields() }
 

@@ -31,9 +31,9 @@ fn set_aside<Row: Record>(exports: [Export<Row>], events: [Event], window: Windo
 
 type MatchKind = exact | loose
 
-// Costs are compared with leaving a provisional event unpaired. Breaking up an exact pair can gain
-// at most two loose ones, so it has to be worth more than both. It saves three steps, and a loose
-// pair, whose two events cost a step each, saves one.
+// A provisional event that's left unpaired costs three steps. An exact pair costs none, so it saves
+// three, and a loose pair costs a step for each of its events, so it saves one. Breaking up an
+// exact pair can gain at most two loose ones, and so never pays.
 type Costs {
   // Whether each event is in one of the closest exact pairs.
   is_matched: List<Bool>,

@@ -250,6 +250,22 @@ test "only the first export that lists a final row decides whether it came first
   expect sources_of(history) == ["a0 b0 c0"] and reports_nothing(history)
 }
 
+data Fee { reference: Int?, is_open: Bool }
+
+Fee is stitch.Record {
+  fn date(self) -> Date { march(8) }
+  fn stable_fields(self) -> Int? { @reference }
+  fn is_provisional(self) -> Bool { @is_open }
+}
+
+test "rows whose one stable field is absent still match exactly" {
+  history = stitch.join([
+    Export { name: "a", period: days(1, 10), rows: [Fee { reference: none, is_open: true }] },
+    Export { name: "b", period: days(1, 20), rows: [Fee { reference: none, is_open: false }] },
+  ])
+  expect sources_of(history) == ["a0 b0"]
+}
+
 data Invoice { day: Int, is_open: Bool }
 
 Invoice is stitch.Record {
